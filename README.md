@@ -1,0 +1,3 @@
+# Next Eruption Expected At
+
+A geyser watching game for the terminal.
