@@ -1,8 +1,8 @@
 // The state of the interface, and what the player can do to it.
-import ./chamber { Chamber, Supply }
+import ./field { Field }
 
-pub data App { chamber: Chamber = Chamber { water: 0, heat: 0 } }
+pub data App { field: Field }
 
-pub fn App.tick(edit self) {
-  @chamber = @chamber.next(Supply { water: 60, heat: 50, steam: 25 })
-}
+pub fn App.new(seed: u32) -> App { App { field: Field.new(seed) } }
+
+pub fn App.tick(edit self) { @field = @field.next() }

@@ -2,12 +2,17 @@
 import extra/term_ui as ui
 import ./app { App }
 import ./chamber
+import ./springs { Spring }
 
 // This runs again after every key or timer, so it changes the state only inside a handler.
 pub fn show(edit app: App) {
-  ui.label(if app.chamber.is_erupting { "Erupting" } else { "Resting" })
-  ui.progress_bar(app.chamber.water, chamber.full)
-  ui.progress_bar(app.chamber.heat, chamber.full)
+  for spring in Spring.all {
+    below = app.field.chamber(spring)
+    ui.label(if below.is_erupting { "{spring.title} is erupting" } else { spring.title })
+    ui.progress_bar(below.water, chamber.full)
+    ui.progress_bar(below.heat, chamber.full)
+  }
+
   if ui.every("minute", 250ms) { app.tick() }
   if ui.is_pressed(:char('q'), help: "quit") { ui.quit() }
   ui.key_help()

@@ -1,0 +1,84 @@
+// The geyser field: its chambers, the connections between them and the ground that feeds them. All
+// of it follows from a seed, and nothing here knows about windows or visitors.
+import arrays
+import random
+import ./chamber { Chamber, Supply, eruption_cost, full }
+import ./plumbing { Link, Plumbing }
+import ./springs { Spring, spring_count }
+
+// How many minutes a chamber needs, on average, to make up for each minute of an eruption.
+type Recovery = Int where 10 <= it <= 20
+
+// What each minute of an eruption draws out of a connected spring.
+const theft = eruption_cost / 4
+
+// The ground's supply holds steady for a spell of this many minutes, and then changes.
+const spell_minutes = 45
+
+pub type Field {
+  seed: u32,
+  recoveries: [Recovery; 5],
+  pub readonly plumbing: Plumbing,
+  pub readonly chambers: [Chamber; 5],
+  // Minutes since the field was made.
+  pub readonly now: Size = 0,
+}
+
+pub fn Field.new(seed: u32) -> Field {
+  var rng = random.new(seed), recoveries: [Recovery; 5] = [11, 13, 15, 17, 19]
+  rng.shuffle(edit recoveries)
+  chambers = arrays.map(recoveries, _ => {
+    level = rng.between(full / 4, full - 1)
+    Chamber { water: level, heat: level }
+  })
+
+  Field { seed, recoveries, plumbing: Plumbing.random(edit rng), chambers }
+}
+
+pub fn Field.chamber(self, spring: Spring) -> Chamber { @chambers[Int(spring)] }
+
+// Returns the field as it is a minute later.
+pub fn Field.next(self) -> Field {
+  claim result.now == @now + 1 and result.plumbing == @plumbing
+
+  // While none of the springs that it's connected to is erupting, a spring goes its own way.
+  claim every spring: Spring {
+    if @is_left_alone(spring) {
+      result.chamber(spring) == @chamber(spring).next(@supply(spring))
+    }
+  }
+
+  Field { ..self, chambers: arrays.map(Spring.all, spring => @next_chamber(spring)), now: @now + 1 }
+}
+
+spec fn Field.is_left_alone(self, spring: Spring) -> Bool {
+  every other: Spring {
+    @plumbing.between(spring, other) is none or not @chamber(other).is_erupting
+  }
+}
+
+fn Field.next_chamber(self, spring: Spring) -> Chamber {
+  var chamber = @chamber(spring)
+  if not chamber.is_erupting {
+    if @is_robbed(spring, :water) { chamber.water = max(chamber.water - theft, 0) }
+    if @is_robbed(spring, :heat) { chamber.heat = max(chamber.heat - theft, 0) }
+  }
+
+  chamber.next(@supply(spring))
+}
+
+fn Field.is_robbed(self, spring: Spring, link: Link) -> Bool {
+  Spring.all.any(other => @plumbing.between(spring, other) == link and @chamber(other).is_erupting)
+}
+
+// Water and heat each vary by up to 15% from spell to spell. Steam varies far more, which is why
+// some eruptions are long and others short.
+fn Field.supply(self, spring: Spring) -> Supply {
+  var rng = random.stream(@seed, @now / spell_minutes * spring_count + Int(spring))
+  recovery = @recoveries[Int(spring)]
+  Supply {
+    water: eruption_cost * rng.between(85, 115) / (100 * recovery),
+    heat: eruption_cost * rng.between(85, 115) / (100 * recovery),
+    steam: [0, 0, 200, 500, 1300][rng.below(5)] / recovery,
+  }
+}

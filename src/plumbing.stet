@@ -1,0 +1,50 @@
+// Which springs are connected underground, and by what.
+import random { Rng }
+import ./springs { Spring, spring_count }
+
+// What two connected springs share.
+pub type Link = water | heat
+
+// A connection runs both ways, so each pair of springs has one slot.
+pub type Plumbing { slots: [Link?; 25] = [none; 25] }
+
+fn slot(one: Spring, other: Spring) -> Size {
+  min(Int(one), Int(other)) * spring_count + max(Int(one), Int(other))
+}
+
+pub fn Plumbing.empty() -> Plumbing { Plumbing {} }
+
+pub fn Plumbing.between(self, one: Spring, other: Spring) -> Link? { @slots[slot(one, other)] }
+
+pub fn Plumbing.set(edit self, one: Spring, other: Spring, link: Link?) {
+  require one != other
+
+  @slots[slot(one, other)] = link
+}
+
+// Returns three connections, with at least one of each kind. No spring has two of one kind, since
+// two thieves could keep it from ever erupting.
+pub fn Plumbing.random(edit rng: Rng) -> Plumbing {
+  var order = copy Spring.all, links = [Link.water, Link.heat], plumbing = Plumbing {}
+  rng.shuffle(edit order)
+  rng.shuffle(edit links)
+
+  // The springs form either a chain of four, or a chain of three and a pair.
+  pair_at = 2 + rng.below(2)
+  plumbing.set(order[0], order[1], links[0])
+  plumbing.set(order[1], order[2], links[1])
+  plumbing.set(order[pair_at], order[pair_at + 1], links[0])
+  plumbing
+}
+
+test "every field has three connections, and no spring has two of one kind" (seed: u32) {
+  var rng = random.new(seed)
+  plumbing = Plumbing.random(edit rng)
+  expect plumbing.slots.count(link => link is not none) == 3
+  for link in Link.all {
+    expect plumbing.slots.has(link)
+    for spring in Spring.all {
+      expect Spring.all.count(other => plumbing.between(spring, other) == link) <= 1
+    }
+  }
+}
