@@ -1,0 +1,39 @@
+// The visitors at one geyser.
+import ./window { Window }
+
+// Visitors arrive during this many minutes before a window opens.
+pub const gathering_minutes = 45
+
+// Each visitor waits for this long, and up to `patience_spread` minutes more.
+const least_patience = 50
+const patience_spread = 20
+
+// The percentage of a window's possible crowd that believes it.
+pub type Trust = Int where 20 <= it <= 100
+
+pub type Crowd {
+  // The minute at which each visitor will wander off.
+  departures: List<Int> = [],
+}
+
+pub fn Crowd.new() -> Crowd { Crowd {} }
+
+pub fn Crowd.size(self) -> Size { @departures.size }
+
+// Lets those who have waited too long wander off, and brings in those whom the window draws.
+pub fn Crowd.pass_minute(edit self, now: Size, posted: Window?, trust: Trust) {
+  @departures.retain(departure => departure > now)
+  window = posted else return
+  for _ in 0..min(arrivals(window, now, trust), window.width.draw - @size()) {
+    // Stepping by 7 mixes patient visitors with impatient ones.
+    @departures.push(now + least_patience + @size() * 7 % patience_spread)
+  }
+}
+
+// Spreads a window's visitors evenly over the time before it opens.
+fn arrivals(window: Window, now: Size, trust: Trust) -> Int {
+  minute = now - (window.opens - gathering_minutes)
+  if not 0 <= minute < gathering_minutes { return 0 }
+  total = window.width.draw * trust / 100
+  total * (minute + 1) / gathering_minutes - total * minute / gathering_minutes
+}

@@ -1,0 +1,38 @@
+import ./window { Width }
+
+// Returns the crowd at a minute, for a window that opens at minute 100.
+fn crowd_at(minute: Size, width: Width, trust: Trust = 100, posted_at: Size = 0) -> Size {
+  var crowd = Crowd.new()
+  for now in posted_at..=minute { crowd.pass_minute(now, Window { opens: 100, width }, trust) }
+  crowd.size()
+}
+
+test "visitors gather as the window nears, and more for a narrow one" {
+  expect crowd_at(54, :five) == 0 and crowd_at(72, :five) == 20
+  expect Width.all.map(width => crowd_at(100, width)) == [50, 40, 25, 15, 10, 6]
+}
+
+test "fewer come on short notice, or if they don't trust the warden" {
+  expect crowd_at(100, :five, posted_at: 82) == 20
+  expect crowd_at(100, :five, trust: 40) == 20
+}
+
+test "they wander off a few at a time after a long wait" {
+  expect crowd_at(104, :twenty) == 25
+  expect 0 < crowd_at(150, :twenty) < crowd_at(130, :twenty) < 25
+  expect crowd_at(170, :twenty) == 0
+}
+
+test "putting a window off again and again doesn't pile up a crowd" {
+  var crowd = Crowd.new()
+  for now in 0..500 {
+    crowd.pass_minute(now, Window { opens: now + 20, width: :five }, 100)
+    expect crowd.size() <= 50
+  }
+}
+
+test "nobody comes without a window" {
+  var crowd = Crowd.new()
+  for now in 0..100 { crowd.pass_minute(now, none, 100) }
+  expect crowd.size() == 0
+}
