@@ -1,0 +1,61 @@
+// The viewing stand at one geyser: the window on its sign, its visitors and what it has earned.
+import ./crowd { Crowd, Trust }
+import ./window { Verdict, Window, points }
+
+// How a window turned out, and the minute at which that became known.
+pub data Outcome { window: Window, verdict: Verdict, at: Size, visitors: Size, points: Size }
+
+pub type Stand {
+  pub readonly window: Window? = none,
+  pub readonly crowd: Crowd,
+  // The visitors who were here when the latest eruption began. They leave when it's over.
+  pub readonly audience: Size = 0,
+  pub readonly points: Size = 0,
+  pub readonly outcomes: List<Outcome> = [],
+}
+
+pub fn Stand.new() -> Stand { Stand { crowd: Crowd.new() } }
+
+pub fn Stand.is_locked(self, now: Size) -> Bool {
+  @window is some(posted) and posted.has_opened(now)
+}
+
+// Puts a window on the sign, or clears it. The visitors stay for as long as their patience lasts.
+pub fn Stand.set_window(edit self, window: Window?, now: Size) {
+  proved require not @is_locked(now)
+
+  @window = window
+}
+
+// Returns the window's verdict if this minute decides it, in which case it comes off the sign.
+pub fn Stand.pass_minute(edit self, now: Size, eruption_starts: Bool, trust: Trust) -> Verdict? {
+  claim follows(old self, self, now, eruption_starts)
+
+  verdict = @settle(now, eruption_starts)
+  if eruption_starts { @audience = replace(edit @crowd, Crowd.new()).size() }
+  @crowd.pass_minute(now, @window, trust)
+  verdict
+}
+
+fn Stand.settle(edit self, now: Size, eruption_starts: Bool) -> Verdict? {
+  window = try @window
+  verdict = try window.verdict(now, eruption_starts)
+  visitors = @crowd.size()
+  earned = if verdict is :correct { points(window.width, visitors) } else { 0 }
+  @outcomes.push(Outcome { window, verdict, at: now, visitors, points: earned })
+  @points += earned
+  @window = none
+  verdict
+}
+
+// What a minute may do to a stand. Its window stays as it is until the geyser erupts or the window
+// has run out, and then it's gone. It pays just if the eruption starts inside it.
+pub spec fn follows(before: Stand, after: Stand, now: Int, eruption_starts: Bool) -> Bool {
+  posted = before.window else return after.window is none and after.points == before.points
+  closes = posted.opens + posted.width.minutes
+  is_decided = eruption_starts or now > closes
+  is_correct = eruption_starts and posted.opens <= now <= closes
+  pay = if is_correct { points(posted.width, before.crowd.size()) } else { 0 }
+  after.points == before.points + pay
+    and if is_decided { after.window is none } else { after.window == some(posted) }
+}
