@@ -1,0 +1,118 @@
+// One game: the field, the notebook that watches it and the warden's windows.
+import arrays
+import ./crowd { Trust }
+import ./field { Field }
+import ./notebook { Notebook }
+import ./springs { Spring }
+import ./stand { Stand, follows }
+import ./window { Verdict, Window }
+
+pub const minutes_per_day = 24 * 60
+
+// The notebook has been running for two days when the gates open at eight in the morning.
+pub const opening_minute = 2 * minutes_per_day + 8 * 60
+
+// Visitors need this long to hear about a window. Without it, the best play would be to wait until
+// a pool was about to boil over.
+pub const notice_minutes = 20
+
+pub type Days = Int where 1 <= it <= 365
+
+pub type Season {
+  pub readonly field: Field,
+  pub readonly notebook: Notebook,
+  pub readonly stands: [Stand; 5],
+  pub readonly trust: Trust = 60,
+  pub readonly last_minute: Size,
+}
+  // The underground connections stay fixed.
+  claim every method { @field.plumbing == (old @field).plumbing }
+
+  // Only the passing of time changes the field or earns points, or takes down a window that has
+  // opened.
+  claim every method except [pass_minute] {
+    identical(@field, old @field) and every spring: Spring {
+      @stand(spring).points == (old self).stand(spring).points
+        and if (old self).stand(spring).window is some(posted) and posted.opens <= @field.now {
+          @stand(spring).window == some(posted)
+        }
+    }
+  }
+
+pub fn Season.new(seed: u32, days: Days) -> Season {
+  var field = Field.new(seed), notebook = Notebook.new()
+  while field.now < opening_minute {
+    field = field.next()
+    notebook.record(field)
+  }
+
+  last_minute = opening_minute + days * minutes_per_day
+  Season { field, notebook, stands: arrays.map(Spring.all, _ => Stand.new()), last_minute }
+}
+
+pub fn Season.now(self) -> Size { @field.now }
+
+pub fn Season.is_over(self) -> Bool { @now() >= @last_minute }
+
+pub fn Season.stand(self, spring: Spring) -> read Stand { @stands[Int(spring)] }
+
+pub fn Season.points(self) -> Int { @stands.sum(stand => stand.points) }
+
+pub table Refusal | message: Str {
+  already_open    | "That window has opened, and can't be changed."
+  short_notice    | "Visitors need more notice than that."
+  after_season    | "The season will be over by then."
+}
+
+// Posts a window for a geyser's next eruption, in place of any that hasn't opened yet.
+pub fn Season.post(edit self, spring: Spring, window: Window) {
+  claim succeeds
+    == (not (old self).stand(spring).is_locked(@now())
+      and @now() + notice_minutes <= window.opens < @last_minute)
+
+  claim if succeeds { @stand(spring).window == some(window) }
+  claim if fails { identical(self, old self) }
+
+  if @stand(spring).is_locked(@now()) { fail Refusal.already_open }
+  if window.opens >= @last_minute { fail Refusal.after_season }
+  if window.opens < @now() + notice_minutes { fail Refusal.short_notice }
+  @stands[Int(spring)].set_window(window, @field.now)
+}
+
+pub fn Season.withdraw(edit self, spring: Spring) {
+  claim succeeds == not (old self).stand(spring).is_locked(@now())
+  claim if succeeds { @stand(spring).window is none }
+
+  if @stand(spring).is_locked(@now()) { fail Refusal.already_open }
+  @stands[Int(spring)].set_window(none, @field.now)
+}
+
+pub fn Season.pass_minute(edit self) {
+  require not @is_over()
+
+  // The next field is worked out from this one alone, so no window or visitor has a say in it.
+  claim identical(@field, (old @field).next())
+
+  claim every spring: Spring {
+    follows(
+      (old self).stand(spring),
+      @stand(spring),
+      @field.now,
+      @field.chamber(spring).is_erupting and not (old @field).chamber(spring).is_erupting,
+    )
+  }
+
+  before = replace(edit @field, @field.next())
+  @notebook.record(@field)
+  for at, edit stand in @stands {
+    starts = @field.chambers[at].is_erupting and not before.chambers[at].is_erupting
+    if stand.pass_minute(@field.now, starts, @trust) is some(verdict) {
+      @trust = trust_after(@trust, verdict)
+    }
+  }
+}
+
+// Trust is lost twice as fast as it's won, and a few visitors will always come.
+fn trust_after(trust: Trust, verdict: Verdict) -> Trust {
+  if verdict is :correct { min(trust + 4, 100) } else { max(trust - 8, 20) }
+}

@@ -1,0 +1,95 @@
+import ./window { Width }
+
+fn Season.run_until(edit self, minute: Int) {
+  while @now() < minute { @pass_minute() }
+}
+
+// Looks into the future, as no player can.
+fn next_start(season: Season, spring: Spring) -> Size {
+  var field = copy season.field
+  while field.chamber(spring).is_erupting { field = field.next() }
+  while not field.chamber(spring).is_erupting { field = field.next() }
+  field.now
+}
+
+// Returns a new season, a spring in it that's over an hour from erupting, and when it will.
+fn season_with_time_to_spare() -> (Season, Spring, Size) {
+  season = Season.new(1, 1)
+  spring = Spring.all.max_by(it => next_start(season, it)) else panic("there are five springs")
+  (season, spring, next_start(season, spring))
+}
+
+test "a window can be changed until the minute that it opens" {
+  var season = Season.new(1, 1)
+  (_, spring, start) = season_with_time_to_spare()
+  window = Window { opens: start - 5, width: :ten }
+  other = Window { opens: start + 30, width: :five }
+  season.post(spring, other)
+  season.post(spring, window)
+  season.run_until(window.opens - 1)
+  season.withdraw(spring)
+  expect season.stand(spring).window is none
+
+  season = Season.new(1, 1)
+  season.post(spring, window)
+  season.run_until(window.opens)
+  expect season.post(spring, other) fails :already_open
+  expect season.withdraw(spring) fails :already_open
+  expect season.stand(spring).window == window
+}
+
+test "a window needs twenty minutes' notice, and has to open within the season" {
+  var season = Season.new(1, 1)
+  expect season.post(:abbot, Window { opens: season.now() + 19, width: :ten }) fails :short_notice
+  expect season.post(:abbot, Window { opens: season.now() + 20, width: :ten }) succeeds
+  expect season.post(:abbot, Window { opens: season.last_minute, width: :ten }) fails :after_season
+}
+
+test "of the windows around one eruption, the narrower always scores more" {
+  (fresh, spring, start) = season_with_time_to_spare()
+  scores = Width.all.map(width => {
+    var season = copy fresh
+    season.post(spring, Window { opens: start - 2, width })
+    season.run_until(start)
+    season.points()
+  })
+
+  expect scores == [130, 84, 50, 29, 16, 7]
+}
+
+test "trust rises with a correct window, and falls with a wrong one" {
+  (fresh, spring, start) = season_with_time_to_spare()
+  (offset, trust) = each((0, 64), (1, 52), (-6, 52))
+  var season = copy fresh
+  season.post(spring, Window { opens: start + offset, width: :five })
+  season.run_until(start)
+  expect season.trust == trust
+}
+
+type Move = post(Spring, u8, Width) | withdraw(Spring) | wait(u8)
+
+test "the geysers do the same whatever is posted" (seed: u32, moves: List<Move>) {
+  var season = Season.new(seed, 1), unwatched = copy season.field
+  for move in moves {
+    match move {
+      :post(spring, lead, width) => season.post(spring, Window {
+        opens: season.now() + lead,
+        width,
+      }) catch _ {}
+      :withdraw(spring) => season.withdraw(spring) catch _ {}
+      :wait(minutes) => season.run_until(min(season.now() + minutes, season.last_minute))
+    }
+
+    while unwatched.now < season.now() { unwatched = unwatched.next() }
+    expect season.field == unwatched
+  }
+
+  // Each correct window was around an eruption that the notebook saw begin.
+  for spring in Spring.all {
+    starts = season.notebook.eruptions(spring).map(eruption => eruption.start)
+    for outcome in season.stand(spring).outcomes {
+      is_inside = outcome.window.opens <= outcome.at <= outcome.window.closes()
+      expect (outcome.points > 0) == (is_inside and starts.has(outcome.at))
+    }
+  }
+}
