@@ -1,8 +1,129 @@
 // The state of the interface, and what the player can do to it.
-import ./field { Field }
+import ./clock
+import ./season { Days, Season, notice_minutes }
+import ./springs { Spring }
+import ./stand { Outcome }
+import ./window { Window }
 
-pub data App { field: Field }
+// A window's times are suggested in steps of this many minutes.
+pub const step_minutes = 5
 
-pub fn App.new(seed: u32) -> App { App { field: Field.new(seed) } }
+// `skipping` hurries on until a geyser needs a new window.
+pub type Pace = paused | running | skipping
 
-pub fn App.tick(edit self) { @field = @field.next() }
+pub type Tone = plain | good | bad
+pub data News { text: Text, tone: Tone = :plain }
+
+pub data App {
+  season: Season,
+  selected: Spring = :abbot,
+  // The window that Enter would post for the selected geyser.
+  draft: Window,
+  pace: Pace = :paused,
+  news: News = News {
+    text: "The gates are open. Post a window for each geyser, and then press n.",
+  },
+}
+
+pub fn App.new(seed: u32, days: Days) -> App {
+  season = Season.new(seed, days)
+  App { draft: suggestion(season, :abbot), season }
+}
+
+fn earliest_opening(season: Season) -> Size { season.now() + notice_minutes }
+
+// Suggests the average interval. That ignores the last eruption's length and the neighbors, which
+// are for the player to allow for.
+fn suggestion(season: Season, spring: Spring) -> Window {
+  var opens = earliest_opening(season)
+  if season.notebook.eruptions(spring).last() is some(last)
+      and season.notebook.mean_interval(spring) is some(mean) {
+    opens = max(opens, last.start + mean - 10)
+  }
+
+  Window { opens: opens.round_up(step_minutes), width: :twenty }
+}
+
+pub fn App.select(edit self, spring: Spring) {
+  @selected = spring
+  @draft = @season.stand(spring).window else suggestion(@season, spring)
+  @move_draft(0)
+}
+
+// The draft stops at the earliest time that visitors could hear about it.
+pub fn App.move_draft(edit self, minutes: Int) {
+  @draft.opens = max(@draft.opens + minutes, earliest_opening(@season))
+}
+
+// Makes the draft wider or narrower around its middle.
+pub fn App.resize_draft(edit self, steps: Int) {
+  width = @draft.width.stepped(steps) else return
+  before = replace(edit @draft.width, width)
+  @move_draft(before.minutes / 2 - width.minutes / 2)
+}
+
+pub fn App.post(edit self) {
+  @season.post(@selected, @draft) catch refusal { return @tell(refusal.message, :bad) }
+  @tell("The sign at {@selected.title} says: next eruption expected at {clock.span(@draft)}.")
+}
+
+pub fn App.withdraw(edit self) {
+  @season.withdraw(@selected) catch refusal { return @tell(refusal.message, :bad) }
+  @tell("The sign at {@selected.title} is blank.")
+}
+
+pub fn App.toggle_pause(edit self) {
+  @pace = if @pace is :paused { :running } else { :paused }
+}
+
+// Returns the real time that a minute takes, or none if the clock is stopped. Skipping slows down
+// for an eruption.
+pub fn App.minute_length(self) -> Duration? {
+  if @season.is_over() { return none }
+  match @pace {
+    :paused => none
+    :running => 300ms
+    :skipping => if @season.field.chambers.any(it => it.is_erupting) { 150ms } else { 30ms }
+  }
+}
+
+pub fn App.pass_minute(edit self) {
+  @season.pass_minute()
+  @move_draft(0)
+  for spring in Spring.all { @report(spring) }
+}
+
+// Tells the player what has just happened at a spring.
+fn App.report(edit self, spring: Spring) {
+  now = @season.now()
+  outcome = @season.stand(spring).outcomes.last()
+  eruption = @season.notebook.eruptions(spring).last() else return
+  if outcome is some(decided) and decided.at == now {
+    @news = outcome_news(spring, decided)
+    if decided.verdict is :late and not eruption.covers(now) { @stop_skipping_at(spring) }
+  } else if eruption.start == now {
+    @tell("{spring.title} erupts, with no window posted.")
+  }
+
+  if eruption.start + eruption.duration == now { @stop_skipping_at(spring) }
+}
+
+fn App.stop_skipping_at(edit self, spring: Spring) {
+  if @pace is not :skipping { return }
+  @pace = :paused
+  @select(spring)
+}
+
+fn App.tell(edit self, text: Str, tone: Tone = :plain) { @news = News { text, tone } }
+
+fn outcome_news(spring: Spring, outcome: Outcome) -> News {
+  visitors = outcome.visitors.with_noun("visitor", "visitors")
+  early = (outcome.window.opens - outcome.at).with_noun("minute", "minutes")
+  text = match outcome.verdict {
+    :correct => "{spring.title} erupts on time, in front of {visitors}! +{outcome.points}"
+    :early => "{spring.title} erupts {early} before its window."
+    :late => "{spring.title}'s window has closed, and it didn't erupt in time."
+  }
+
+  News { text, tone: if outcome.verdict is :correct { :good } else { :bad } }
+}

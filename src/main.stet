@@ -5,14 +5,16 @@ import screen_io { ScreenIo }
 import terminal
 import extra/term_ui as ui
 import ./app { App }
+import ./season { Days }
 import ./view
 
 // A geyser watching game.
 data Options {
-  seed: u32?,  // play the field with this number, and not a random one
+  seed: u32?,      // play the field with this number, and not a random one
+  days: Days = 2,  // how long the season lasts
 }
 
-Options is cli.Cli { seed as "--seed N" }
+Options is cli.Cli { seed as "--seed N", days as "--days N" }
 
 // How long the program has to finish after a signal such as SIGTERM.
 const time_to_stop = 5s
@@ -32,7 +34,7 @@ fn run_on_screen(edit app: App) -> ui.Ending {
 
 fn main() -> u8 {
   options = cli.read<Options>("geysers") catch e { return cli.report(e) }
-  var app = App.new(options.seed else u32(Random.below(1_000_000)))
+  var app = App.new(options.seed else u32(Random.below(1_000_000)), options.days)
   ending = run_on_screen(edit app) catch e {
     return io.report(1, "geysers: can't use the terminal: {e}")
   }
