@@ -1,21 +1,76 @@
 // What the screen shows, and what each key does.
 import extra/term_ui as ui
-import ./app { App }
-import ./chamber
-import ./springs { Spring }
+import ./app { App, step_minutes }
+import ./board
+import ./clock
+import ./styles
+
+const min_columns = 80
+const min_rows = 24
 
 // This runs again after every key or timer, so it changes the state only inside a handler.
 pub fn show(edit app: App) {
-  for spring in Spring.all {
-    below = app.season.field.chamber(spring)
-    ui.label(if below.is_erupting { "{spring.title} is erupting" } else { spring.title })
-    ui.progress_bar(below.water, chamber.full)
-    ui.progress_bar(below.heat, chamber.full)
+  ui.with_size((columns, rows) => {
+    if columns >= min_columns and rows >= min_rows {
+      play(edit app)
+    } else {
+      // The clock's timer isn't asked for here, so the game waits.
+      ui.text(
+        "The field needs {min_columns} columns and {min_rows} rows. Enlarge the terminal, or press q to quit."
+      )
+      if ui.is_pressed(:char('q')) { ui.quit() }
+    }
+  })
+}
+
+fn play(edit app: App) {
+  header(app)
+  ui.spacer()
+  ui.canvas(height: :fixed(board.rows), (edit frame) => board.draw(edit frame, app))
+  news(app)
+  ui.label(" ↑↓ geyser  ←→ move  +- width  Enter post  x take down", style: styles.faint)
+  ui.label(" n next eruption  Space run/pause  q quit", style: styles.faint)
+
+  draft_keys(edit app)
+  if ui.is_pressed(:char(' ')) { app.toggle_pause() }
+  if ui.is_pressed(:char('n')) { app.pace = :skipping }
+  if ui.is_pressed(:char('q')) { ui.quit() }
+  if app.minute_length() is some(length) and ui.every("minute", length) { app.pass_minute() }
+}
+
+fn draft_keys(edit app: App) {
+  if ui.is_pressed(:up) { app.select(app.selected.shifted(-1)) }
+  if ui.is_pressed(:down) { app.select(app.selected.shifted(1)) }
+  if ui.is_pressed(:left) { app.move_draft(-step_minutes) }
+  if ui.is_pressed(:right) { app.move_draft(step_minutes) }
+  if ui.is_pressed(:char(',')) { app.move_draft(-1) }
+  if ui.is_pressed(:char('.')) { app.move_draft(1) }
+  if ui.is_pressed(:char('<')) { app.move_draft(-30) }
+  if ui.is_pressed(:char('>')) { app.move_draft(30) }
+  if ui.is_pressed(:char('-')) { app.resize_draft(-1) }
+  if ui.is_pressed(:char('+')) or ui.is_pressed(:char('=')) { app.resize_draft(1) }
+  if ui.is_pressed(:enter) { app.post() }
+  if ui.is_pressed(:char('x')) { app.withdraw() }
+}
+
+fn header(app: App) {
+  season = app.season
+  ui.row(gap: 2, () => {
+    ui.label(" NEXT ERUPTION EXPECTED AT", style: styles.strong)
+    ui.label(clock.day_and_time(season.now()), style: styles.strong)
+    ui.label(app.pace.name, style: styles.faint)
+    ui.spacer()
+    ui.label("Trust {season.trust}%")
+    ui.label("Score {season.points()} ", style: styles.strong)
+  })
+}
+
+fn news(app: App) {
+  style = match app.news.tone {
+    :plain => styles.plain
+    :good => styles.good
+    :bad => styles.bad
   }
 
-  ui.label(app.news.text)
-  if app.minute_length() is some(length) and ui.every("minute", length) { app.pass_minute() }
-  if ui.is_pressed(:char(' '), help: "run") { app.toggle_pause() }
-  if ui.is_pressed(:char('q'), help: "quit") { ui.quit() }
-  ui.key_help()
+  ui.label(" {app.news.text}", style: style)
 }

@@ -1,5 +1,65 @@
-test "the screen shows the geyser and the keys" {
-  var app = App.new(1, 1), session = ui.Session.new((80, 24))
-  frame = session.render((edit provider) => with ui.View = edit provider { show(edit app) })
-  expect frame.text().contains("Abbot") and frame.text().contains("quit")
+// A Session runs the view with no terminal.
+
+const down = "\x1b[B"
+const right = "\x1b[C"
+
+type Game { app: App, session: ui.Session }
+
+fn Game.new(size: (Int, Int) = (80, 24)) -> Game {
+  Game { app: App.new(1, 1), session: ui.Session.new(size) }
+}
+
+fn Game.screen(edit self) -> Text {
+  @session.render((edit provider) => with ui.View = edit provider { show(edit @app) }).text()
+}
+
+// Returns the screen after these keys.
+fn Game.press(edit self, keys: Str) -> Text {
+  @session.send_keys(keys)
+  @screen()
+}
+
+fn Game.wait(edit self, beats: Int, beat: Duration) {
+  for _ in 0..beats {
+    @session.advance(beat)
+    _ = @screen()
+  }
+}
+
+test "keys choose a geyser, shape a window, post it and take it down" {
+  var game = Game.new()
+  _ = game.press(down)
+  suggested = game.app.draft.opens
+  screen = game.press(">{right}..,-\r")
+  posted = game.app.season.stand(:bellows).window else panic("nothing was posted")
+  expect posted.opens == suggested + 30 + 5 + 1 + 5 and posted.width is :ten
+  expect screen.contains("Posted for Bellows: {clock.span(posted)} (10 min), worth 60")
+  expect screen.count("█") == 2
+  expect game.press("x").contains("The sign at Bellows is blank.")
+  expect game.app.season.stand(:bellows).window is none
+}
+
+test "the board scrolls to follow a draft that's far ahead" {
+  var game = Game.new()
+  expect game.press(">".repeat(20)).contains("▒▒▒▒")
+}
+
+test "the clock runs only after Space, and stops again" {
+  var game = Game.new()
+  game.wait(10, 300ms)
+  expect game.press(" ").contains("Day 1 08:00")
+  game.wait(10, 300ms)
+  expect game.press(" ").contains("Day 1 08:10")
+  game.wait(10, 300ms)
+  expect game.screen().contains("Day 1 08:10")
+}
+
+test "the game waits while the terminal is too small" {
+  var game = Game.new()
+  _ = game.press(" ")
+  game.session.resize(each((79, 24), (80, 23)))
+  expect game.screen().contains("needs 80 columns")
+  game.wait(10, 300ms)
+  game.session.resize((80, 24))
+  expect game.screen().contains("Day 1 08:00")
 }

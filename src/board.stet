@@ -1,0 +1,91 @@
+// The prediction board: a timeline for each geyser, with its eruptions, its window and the draft.
+import extra/tui { Frame, Style }
+import ./app { App, step_minutes }
+import ./clock
+import ./springs { Spring, spring_count }
+import ./styles
+import ./window { Window }
+
+// There's a row for the hours, one for each geyser and one that describes the draft.
+pub const rows = spring_count + 2
+
+const name_columns = 11
+const status_columns = 20
+
+// How much of the past is shown, unless the draft is so far ahead that the board has to scroll.
+const past_minutes = 30
+
+const posted_style = Style { color: :cyan }
+
+pub fn draw(edit frame: Frame, app: App) {
+  columns = frame.columns - name_columns - status_columns
+  scrolled = app.draft.closes() - (columns - 2) * step_minutes
+  first_minute = max(app.season.now() - past_minutes, scrolled) / step_minutes * step_minutes
+  for column in 0..columns {
+    minute = first_minute + column * step_minutes
+    if minute % 60 == 0 {
+      frame.put(name_columns + column, 0, clock.time_of_day(minute), styles.faint)
+    }
+
+    for spring in Spring.all {
+      (glyph, style) = timeline_cell(app, spring, minute)
+      frame.put(name_columns + column, 1 + Int(spring), glyph, style)
+    }
+  }
+
+  for spring in Spring.all {
+    row = 1 + Int(spring)
+    is_selected = spring == app.selected
+    name = "{if is_selected { "▸" } else { " " }}{spring.title}"
+    frame.put(0, row, name.pad_end(name_columns - 1), Style { reverse: is_selected })
+    (text, style) = status(app, spring)
+    frame.put(name_columns + columns + 1, row, text, style)
+  }
+
+  frame.put(1, rows - 1, describe_draft(app), styles.draft)
+}
+
+// Returns the cell for the few minutes that begin at `minute`.
+fn timeline_cell(app: App, spring: Spring, minute: Int) -> (Str, Style) {
+  season = app.season
+  end = minute + step_minutes
+  if season.notebook.count_between(spring, minute - 1, end) > 0 { return ("▲", styles.strong) }
+  if minute <= season.now() < end { return ("│", styles.strong) }
+  if season.stand(spring).window is some(posted) and overlaps(posted, minute) {
+    return ("█", if posted.has_opened(season.now()) { styles.good } else { posted_style })
+  }
+
+  if spring == app.selected and overlaps(app.draft, minute) { return ("▒", styles.draft) }
+  (
+    if minute >= season.last_minute { " " } else if minute % 60 == 0 { "+" } else { "·" },
+    styles.faint,
+  )
+}
+
+// A cell belongs to a window if its middle does, so that a window's size doesn't change as it
+// moves.
+fn overlaps(window: Window, minute: Int) -> Bool {
+  window.opens <= minute + step_minutes / 2 < window.closes()
+}
+
+fn status(app: App, spring: Spring) -> (Text, Style) {
+  stand = app.season.stand(spring)
+  if stand.window is some(posted) {
+    if posted.has_opened(app.season.now()) { return ("{clock.span(posted)} OPEN", styles.good) }
+    return (clock.span(posted), posted_style)
+  }
+
+  outcome = stand.outcomes.last() else return ("no window", styles.plain)
+  match outcome.verdict {
+    :correct => ("no window  ✓ +{outcome.points}", styles.plain)
+    :early | :late => ("no window  ✗ {outcome.verdict.name}", styles.plain)
+  }
+}
+
+fn describe_draft(app: App) -> Text {
+  width = app.draft.width
+  is_posted = app.season.stand(app.selected).window == app.draft
+  label = if is_posted { "Posted" } else { "Draft" }
+  worth = "worth {width.prize} and up to {width.draw} in tips"
+  "{label} for {app.selected.title}: {clock.span(app.draft)} ({width.minutes} min), {worth}"
+}
