@@ -3,6 +3,7 @@ import extra/term_ui as ui
 import ./app { App, step_minutes }
 import ./board
 import ./clock
+import ./scene
 import ./styles
 
 const min_columns = 80
@@ -25,7 +26,7 @@ pub fn show(edit app: App) {
 
 fn play(edit app: App) {
   header(app)
-  ui.spacer()
+  ui.canvas((edit frame) => scene.draw(edit frame, app.season, app.selected))
   ui.canvas(height: :fixed(board.rows), (edit frame) => board.draw(edit frame, app))
   news(app)
   ui.label(" ↑↓ geyser  ←→ move  +- width  Enter post  x take down", style: styles.faint)

@@ -34,14 +34,15 @@ test "keys choose a geyser, shape a window, post it and take it down" {
   posted = game.app.season.stand(:bellows).window else panic("nothing was posted")
   expect posted.opens == suggested + 30 + 5 + 1 + 5 and posted.width is :ten
   expect screen.contains("Posted for Bellows: {clock.span(posted)} (10 min), worth 60")
-  expect screen.count("█") == 2
+  expect screen.lines().any(line => line.starts_with("▸Bellows") and line.count("█") == 2)
   expect game.press("x").contains("The sign at Bellows is blank.")
   expect game.app.season.stand(:bellows).window is none
 }
 
 test "the board scrolls to follow a draft that's far ahead" {
   var game = Game.new()
-  expect game.press(">".repeat(20)).contains("▒▒▒▒")
+  screen = game.press(">".repeat(20))
+  expect screen.lines().any(line => line.starts_with("▸Abbot") and line.contains("▒▒▒▒"))
 }
 
 test "the clock runs only after Space, and stops again" {

@@ -1,0 +1,38 @@
+import ./window { Window }
+
+fn picture(season: Season) -> List<Text> {
+  var frame = Frame.new((80, 12))
+  draw(edit frame, season, :abbot)
+  frame.text().lines().map(line => "{line}")
+}
+
+fn steam_cells(heat: Int, steam: Int) -> Int {
+  var frame = Frame.new((20, 12)), rng = random.new(1)
+  draw_steam(edit frame, Sky { rows: 8, now: 0 }, 10, Chamber { water: 0, heat, steam }, edit rng)
+  frame.text().count("░") + frame.text().count("▒")
+}
+
+test "the steam thickens with heat, and with trapped steam" {
+  expect steam_cells(2000, 0) < steam_cells(9500, 0) < steam_cells(9500, 8000)
+}
+
+test "a pool shows its level" {
+  var frame = Frame.new((12, 2))
+  draw_pool(edit frame, 6, 0, Chamber { water: 7500, heat: 0 })
+  expect frame.text().lines() == ["  ▟█▄▄▄▄█▙", "▄██████████▄"]
+}
+
+test "visitors wait on the boardwalk, and cheer under the plume" {
+  var season = Season.new(1, 1), future = copy season.field
+  spring = Spring.all.min_by(it => future.chamber(it).water) else panic("there are five springs")
+  while not future.chamber(spring).is_erupting { future = future.next() }
+  season.post(spring, Window { opens: future.now, width: :five })
+  expect picture(season)[10].is_blank()
+
+  while season.now() < future.now - 1 { season.pass_minute() }
+  expect picture(season)[10].trim() == "iiiiiiii 30"
+
+  season.pass_minute()
+  expect picture(season)[10].trim() == "YYYYYYYY 30"
+  expect picture(season)[3].contains("██") and picture(season)[11].contains("{spring.title} 100°")
+}
