@@ -11,12 +11,20 @@ pub const step_minutes = 5
 // `skipping` hurries on until a geyser needs a new window.
 pub type Pace = paused | running | skipping
 
+pub table Page | key: Char | title: Str {
+  field        | '1'       | "Field"
+  intervals    | '2'       | "Intervals"
+}
+
 pub type Tone = plain | good | bad
 pub data News { text: Text, tone: Tone = :plain }
 
 pub data App {
   season: Season,
+  page: Page = :field,
   selected: Spring = :abbot,
+  // The other spring that the notebook holds the selected one up against.
+  compared: Spring = :bellows,
   // The window that Enter would post for the selected geyser.
   draft: Window,
   pace: Pace = :paused,
@@ -45,10 +53,17 @@ fn suggestion(season: Season, spring: Spring) -> Window {
 }
 
 pub fn App.select(edit self, spring: Spring) {
+  if spring == @compared { @compared = @selected }
   @selected = spring
   @draft = @season.stand(spring).window else suggestion(@season, spring)
   @move_draft(0)
 }
+
+pub fn App.compare_next(edit self) {
+  @compared = @compared.shifted(if @compared.shifted(1) == @selected { 2 } else { 1 })
+}
+
+pub fn App.turn_page(edit self) { @page = Page.all[(Int(@page) + 1) % Page.all.size] }
 
 // The draft stops at the earliest time that visitors could hear about it.
 pub fn App.move_draft(edit self, minutes: Int) {

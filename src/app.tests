@@ -44,3 +44,11 @@ test "the clock stops when the season ends" {
   app.toggle_pause()
   expect app.minute_length() is none and clock.day_and_time(app.season.now()) == "Day 2 08:00"
 }
+
+test "a spring is never compared with itself" (choices: List<Spring?>) {
+  var app = App.new(1, 1)
+  for choice in choices {
+    if choice is some(spring) { app.select(spring) } else { app.compare_next() }
+    expect app.compared != app.selected
+  }
+}

@@ -7,3 +7,4 @@ pub const strong = Style { bold: true }
 pub const good = Style { color: :green, bold: true }
 pub const bad = Style { color: :red, bold: true }
 pub const draft = Style { color: :yellow }
+pub const compared = Style { color: :magenta, bold: true }

@@ -1,8 +1,10 @@
 // What the screen shows, and what each key does.
 import extra/term_ui as ui
-import ./app { App, step_minutes }
+import extra/tui { Style }
+import ./app { App, Page, step_minutes }
 import ./board
 import ./clock
+import ./intervals
 import ./scene
 import ./styles
 
@@ -26,13 +28,19 @@ pub fn show(edit app: App) {
 
 fn play(edit app: App) {
   header(app)
-  ui.canvas((edit frame) => scene.draw(edit frame, app.season, app.selected))
+  tabs(app)
+  ui.canvas((edit frame) => match app.page {
+    :field => scene.draw(edit frame, app.season, app.selected)
+    :intervals => intervals.draw(edit frame, app)
+  })
+
   ui.canvas(height: :fixed(board.rows), (edit frame) => board.draw(edit frame, app))
   news(app)
   ui.label(" ↑↓ geyser  ←→ move  +- width  Enter post  x take down", style: styles.faint)
-  ui.label(" n next eruption  Space run/pause  q quit", style: styles.faint)
+  ui.label(" n next eruption  Space run/pause  Tab page  c compare  q quit", style: styles.faint)
 
   draft_keys(edit app)
+  notebook_keys(edit app)
   if ui.is_pressed(:char(' ')) { app.toggle_pause() }
   if ui.is_pressed(:char('n')) { app.pace = :skipping }
   if ui.is_pressed(:char('q')) { ui.quit() }
@@ -52,6 +60,24 @@ fn draft_keys(edit app: App) {
   if ui.is_pressed(:char('+')) or ui.is_pressed(:char('=')) { app.resize_draft(1) }
   if ui.is_pressed(:enter) { app.post() }
   if ui.is_pressed(:char('x')) { app.withdraw() }
+}
+
+fn notebook_keys(edit app: App) {
+  for page in Page.all {
+    if ui.is_pressed(:char(page.key)) { app.page = page }
+  }
+
+  if ui.is_pressed(:tab) { app.turn_page() }
+  if ui.is_pressed(:char('c')) { app.compare_next() }
+}
+
+fn tabs(app: App) {
+  ui.row(
+    () => for page in Page.all {
+      is_shown = page == app.page
+      ui.label(" {page.key} {page.title} ", style: Style { reverse: is_shown, dim: not is_shown })
+    }
+  )
 }
 
 fn header(app: App) {

@@ -64,3 +64,10 @@ test "the game waits while the terminal is too small" {
   game.session.resize((80, 24))
   expect game.screen().contains("Day 1 08:00")
 }
+
+test "a digit or Tab turns to the intervals, and c compares with the next spring" {
+  var game = Game.new()
+  expect game.press(each("2", "\t")).contains("Meanwhile Bellows erupted")
+  expect game.press("c").contains("Meanwhile Cauldron erupted")
+  expect game.press("ccc").contains("Meanwhile Bellows erupted")
+}

@@ -1,0 +1,125 @@
+// The notebook's plot of how long each eruption lasted against the interval that followed it. The
+// draft is drawn across it, so that the player can lay it over the evidence.
+import extra/tui { Frame, Style }
+import ./app { App }
+import ./chamber { longest_eruption, shortest_eruption }
+import ./clock
+import ./notebook { Cycle, Eruption }
+import ./styles
+
+const durations = longest_eruption - shortest_eruption + 1
+const label_columns = 9
+const log_columns = 22
+
+// Where the plot is on the frame, and its scale.
+data Axes { columns: Int, rows_per_duration: Int, minutes_per_column: Int }
+
+fn Axes.column(self, interval: Int) -> Int { label_columns + interval / @minutes_per_column }
+
+fn Axes.row(self, duration: Int) -> Int { (longest_eruption - duration + 1) * @rows_per_duration }
+
+pub fn draw(edit frame: Frame, app: App) {
+  cycles = app.season.notebook.cycles(app.selected)
+  latest = app.season.notebook.eruptions(app.selected).last() else return
+  longest = cycles.map(cycle => cycle.interval).max() else return
+  columns = frame.columns - label_columns - log_columns
+  axes = Axes {
+    columns,
+    rows_per_duration: (frame.rows - 3) / durations,
+    minutes_per_column: (longest + 15).ceil_div(columns),
+  }
+
+  frame.put(
+    1,
+    0,
+    "{app.selected.title}: eruption length, and the interval that followed",
+    styles.strong,
+  )
+  draw_axes(edit frame, axes)
+  draw_current_wait(edit frame, axes, app, latest)
+  for cycle in cycles {
+    start = cycle.eruption.start
+    (glyph, style) =
+      dot(app.season.notebook.count_between(app.compared, start, start + cycle.interval))
+    frame.put(axes.column(cycle.interval), axes.row(cycle.eruption.duration), glyph, style)
+  }
+
+  draw_legend(edit frame, app)
+  draw_log(edit frame, cycles, latest, app.season.now())
+}
+
+// A dot says how often the compared spring erupted during that interval.
+table dot(times: Size) -> (Str, Style) {
+  0    => ("○", styles.strong)
+  1    => ("◐", styles.compared)
+  else => ("●", styles.compared)
+}
+
+fn draw_axes(edit frame: Frame, axes: Axes) {
+  bottom = axes.row(shortest_eruption) + 1
+  for row in 1..bottom { frame.put(label_columns - 1, row, "│", styles.faint) }
+  for duration in shortest_eruption..=longest_eruption {
+    frame.put(1, axes.row(duration), "{duration} min".pad_start(6), styles.faint)
+  }
+
+  frame.put(label_columns - 1, bottom, "└" + "─".repeat(axes.columns), styles.faint)
+  for interval in 60..(axes.columns - 2) * axes.minutes_per_column by 60 {
+    frame.put(axes.column(interval), bottom, "┴{interval / 60}h", styles.faint)
+  }
+}
+
+// Shades the intervals that the draft covers, and marks the time so far in the latest eruption's
+// row.
+fn draw_current_wait(edit frame: Frame, axes: Axes, app: App, latest: Eruption) {
+  end = label_columns + axes.columns
+  first = axes.column(app.draft.opens - latest.start)
+  last = axes.column(app.draft.closes() - latest.start)
+  for column in first..min(last + 1, end) {
+    for row in 1..=axes.row(shortest_eruption) { frame.put(column, row, "░", styles.draft) }
+  }
+
+  // Its row isn't known until it's over.
+  if latest.covers(app.season.now()) { return }
+  row = axes.row(latest.duration)
+  so_far = min(axes.column(app.season.now() - latest.start), end)
+  frame.put(0, row, "▸{"{latest.duration} min".pad_start(6)}", Style { reverse: true })
+  for column in label_columns..end {
+    if first <= column <= last { continue }
+    frame.put(column, row, if column < so_far { "━" } else { "·" }, styles.faint)
+  }
+}
+
+fn draw_legend(edit frame: Frame, app: App) {
+  frame.put(1, frame.rows - 1, "Meanwhile {app.compared.title} erupted:", styles.compared)
+  for times, words in ["never", "once", "more"] {
+    (glyph, style) = dot(times)
+    frame.append(" {glyph} {words} ", style)
+  }
+
+  frame.append(" ━ wait so far ", styles.faint)
+  frame.append(" ░ draft", styles.draft)
+}
+
+// Lists the latest eruptions, newest first.
+fn draw_log(edit frame: Frame, cycles: [Cycle], latest: Eruption, now: Size) {
+  column = frame.columns - log_columns + 2
+  frame.put(column, 0, "began  lasted  next", styles.faint)
+  frame.put(
+    column,
+    1,
+    log_line(latest, if latest.covers(now) { "now" } else { "?" }),
+    styles.strong,
+  )
+  for at, cycle in cycles.last_items(frame.rows - 3).reversed() {
+    frame.put(
+      column,
+      2 + at,
+      log_line(cycle.eruption, clock.hours_and_minutes(cycle.interval)),
+      styles.plain,
+    )
+  }
+}
+
+fn log_line(eruption: Eruption, next: Str) -> Text {
+  "{clock.time_of_day(eruption.start)}{"{eruption.duration} min".pad_start(8)}{next.pad_start(6)}"
+}
