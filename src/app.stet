@@ -14,6 +14,7 @@ pub type Pace = paused | running | skipping
 pub table Page | key: Char | title: Str {
   field        | '1'       | "Field"
   intervals    | '2'       | "Intervals"
+  traces       | '3'       | "Traces"
 }
 
 pub type Tone = plain | good | bad

@@ -21,6 +21,7 @@ pub fn draw(edit frame: Frame, app: App) {
   columns = frame.columns - name_columns - status_columns
   scrolled = app.draft.closes() - (columns - 2) * step_minutes
   first_minute = max(app.season.now() - past_minutes, scrolled) / step_minutes * step_minutes
+  frame.put(0, 0, "─".repeat(frame.columns), styles.faint)
   for column in 0..columns {
     minute = first_minute + column * step_minutes
     if minute % 60 == 0 {

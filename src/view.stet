@@ -7,6 +7,7 @@ import ./clock
 import ./intervals
 import ./scene
 import ./styles
+import ./traces
 
 const min_columns = 80
 const min_rows = 24
@@ -32,6 +33,7 @@ fn play(edit app: App) {
   ui.canvas((edit frame) => match app.page {
     :field => scene.draw(edit frame, app.season, app.selected)
     :intervals => intervals.draw(edit frame, app)
+    :traces => traces.draw(edit frame, app)
   })
 
   ui.canvas(height: :fixed(board.rows), (edit frame) => board.draw(edit frame, app))

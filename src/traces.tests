@@ -1,0 +1,38 @@
+import ./plumbing { Link }
+
+// Returns the page's cells, by row and then by column.
+fn page(app: App) -> List<List<Char>> {
+  var frame = Frame.new((80, 12))
+  draw(edit frame, app)
+  frame.text().lines().map(line => line.pad_end(80).char_list())
+}
+
+fn bar_height(cells: [List<Char>], link: Link, column: Int) -> Int {
+  top = if link is :water { 1 } else { 6 }
+  cells[top..top + 4].sum(row => " ▁▂▃▄▅▆▇█".char_list().find(row[column]) else panic("not a bar"))
+}
+
+test "a trace dips only under an eruption of the spring itself, or of one that shares that store" {
+  var app = App.new(u32(each(0..8)), 1), stolen_dips = 0
+  for spring in Spring.all {
+    app.select(spring)
+    for link in Link.all {
+      thief =
+        Spring.all.first_where(other => app.season.field.plumbing.between(spring, other) == link)
+      if thief is some(other) { app.compared = other }
+      cells = page(app)
+      for column in 8..79 {
+        if bar_height(cells, link, column) >= bar_height(cells, link, column - 1) { continue }
+
+        // An eruption's last minute is paid for in the minute after, which may be in the next
+        // column.
+        last = app.season.now() - (78 - column) * 5
+        if was_erupting(app.season.notebook, spring, last - 5, last) { continue }
+        expect thief is not none and cells[5][column - 1..column + 1].has('┊')
+        stolen_dips += 1
+      }
+    }
+  }
+
+  expect stolen_dips >= 6
+}
