@@ -1,5 +1,6 @@
 // The state of the interface, and what the player can do to it.
 import ./clock
+import ./plumbing { Link }
 import ./season { Days, Season, notice_minutes }
 import ./springs { Spring }
 import ./stand { Outcome }
@@ -15,6 +16,7 @@ pub table Page | key: Char | title: Str {
   field        | '1'       | "Field"
   intervals    | '2'       | "Intervals"
   traces       | '3'       | "Traces"
+  survey       | '4'       | "Survey"
 }
 
 pub type Tone = plain | good | bad
@@ -86,6 +88,19 @@ pub fn App.post(edit self) {
 pub fn App.withdraw(edit self) {
   @season.withdraw(@selected) catch refusal { return @tell(refusal.message, :bad) }
   @tell("The sign at {@selected.title} is blank.")
+}
+
+// Changes the mark between the selected and compared springs to water, then heat, then nothing.
+pub fn App.cycle_mark(edit self) {
+  link: Link? = match @season.marks.between(@selected, @compared) {
+    none => :water
+    some(:water) => :heat
+    some(:heat) => none
+  }
+
+  @season.mark(@selected, @compared, link) catch refusal { return @tell(refusal.message, :bad) }
+  shared = if link is some(kind) { kind.name } else { "nothing" }
+  @tell("Your survey says that {@selected.title} and {@compared.title} share {shared}.")
 }
 
 pub fn App.toggle_pause(edit self) {

@@ -3,8 +3,10 @@ import arrays
 import ./crowd { Trust }
 import ./field { Field }
 import ./notebook { Notebook }
+import ./plumbing { Link, Plumbing }
 import ./springs { Spring }
 import ./stand { Stand, follows }
+import ./survey
 import ./window { Verdict, Window }
 
 pub const minutes_per_day = 24 * 60
@@ -23,6 +25,8 @@ pub type Season {
   pub readonly notebook: Notebook,
   pub readonly stands: [Stand; 5],
   pub readonly trust: Trust = 60,
+  // The connections that the warden believes in.
+  pub readonly marks: Plumbing = Plumbing.empty(),
   pub readonly last_minute: Size,
 }
   // The underground connections stay fixed.
@@ -56,12 +60,17 @@ pub fn Season.is_over(self) -> Bool { @now() >= @last_minute }
 
 pub fn Season.stand(self, spring: Spring) -> read Stand { @stands[Int(spring)] }
 
-pub fn Season.points(self) -> Int { @stands.sum(stand => stand.points) }
+// The survey counts only at the end, since the score would otherwise give its answers away.
+pub fn Season.points(self) -> Int {
+  for_survey = if @is_over() { survey.points(@marks, @field.plumbing) } else { 0 }
+  @stands.sum(stand => stand.points) + for_survey
+}
 
 pub table Refusal | message: Str {
   already_open    | "That window has opened, and can't be changed."
   short_notice    | "Visitors need more notice than that."
   after_season    | "The season will be over by then."
+  survey_closed   | "The survey has been handed in."
 }
 
 // Posts a window for a geyser's next eruption, in place of any that hasn't opened yet.
@@ -85,6 +94,15 @@ pub fn Season.withdraw(edit self, spring: Spring) {
 
   if @stand(spring).is_locked(@now()) { fail Refusal.already_open }
   @stands[Int(spring)].set_window(none, @field.now)
+}
+
+pub fn Season.mark(edit self, one: Spring, other: Spring, link: Link?) {
+  require one != other
+
+  claim if @is_over() { fails and @marks == old @marks }
+
+  if @is_over() { fail Refusal.survey_closed }
+  @marks.set(one, other, link)
 }
 
 pub fn Season.pass_minute(edit self) {

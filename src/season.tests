@@ -93,3 +93,13 @@ test "the geysers do the same whatever is posted" (seed: u32, moves: List<Move>)
     }
   }
 }
+
+test "the survey is scored when the season ends, and can't be changed after that" {
+  var season = Season.new(3, 1)
+  season.mark(:abbot, :dervish, :water)
+  season.run_until(season.last_minute - 1)
+  expect season.points() == 0
+  season.pass_minute()
+  expect season.points() == 200
+  expect season.mark(:abbot, :dervish, none) fails :survey_closed
+}

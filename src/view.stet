@@ -6,6 +6,7 @@ import ./board
 import ./clock
 import ./intervals
 import ./scene
+import ./section
 import ./styles
 import ./traces
 
@@ -34,12 +35,16 @@ fn play(edit app: App) {
     :field => scene.draw(edit frame, app.season, app.selected)
     :intervals => intervals.draw(edit frame, app)
     :traces => traces.draw(edit frame, app)
+    :survey => section.draw(edit frame, app)
   })
 
   ui.canvas(height: :fixed(board.rows), (edit frame) => board.draw(edit frame, app))
   news(app)
   ui.label(" ↑↓ geyser  ←→ move  +- width  Enter post  x take down", style: styles.faint)
-  ui.label(" n next eruption  Space run/pause  Tab page  c compare  q quit", style: styles.faint)
+  ui.label(
+    " n next eruption  Space run/pause  Tab page  c compare  m mark  q quit",
+    style: styles.faint,
+  )
 
   draft_keys(edit app)
   notebook_keys(edit app)
@@ -71,6 +76,7 @@ fn notebook_keys(edit app: App) {
 
   if ui.is_pressed(:tab) { app.turn_page() }
   if ui.is_pressed(:char('c')) { app.compare_next() }
+  if ui.is_pressed(:char('m')) { app.cycle_mark() }
 }
 
 fn tabs(app: App) {

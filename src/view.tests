@@ -71,3 +71,19 @@ test "a digit or Tab turns to the intervals, and c compares with the next spring
   expect game.press("c").contains("Meanwhile Cauldron erupted")
   expect game.press("ccc").contains("Meanwhile Bellows erupted")
 }
+
+test "m marks water, then heat, then nothing, and the survey draws only the player's marks" {
+  var game = Game.new()
+  expect game.press("4").count("●") == 2
+  expect game.press("m").contains("●≈≈≈≈≈≈≈≈●")
+  expect game.press("m").contains("●━━━━━━━━●")
+  expect game.press("m").contains("Abbot and Bellows: nothing")
+}
+
+test "the survey shows the real connections once the season is over" {
+  var game = Game.new()
+  while not game.app.season.is_over() { game.app.pass_minute() }
+  screen = game.press("4")
+  expect screen.contains("What was really down there")
+  expect screen.count("water    nothing") + screen.count("heat     nothing") == 3
+}
