@@ -1,6 +1,7 @@
 // The state of the interface, and what the player can do to it.
 import ./clock
 import ./plumbing { Link }
+import ./report
 import ./season { Days, Season, notice_minutes }
 import ./springs { Spring }
 import ./stand { Outcome }
@@ -31,6 +32,7 @@ pub data App {
   // The window that Enter would post for the selected geyser.
   draft: Window,
   pace: Pace = :paused,
+  is_confirming_quit: Bool = false,
   news: News = News {
     text: "The gates are open. Post a window for each geyser, and then press n.",
   },
@@ -121,11 +123,15 @@ pub fn App.minute_length(self) -> Duration? {
 pub fn App.pass_minute(edit self) {
   @season.pass_minute()
   @move_draft(0)
-  for spring in Spring.all { @report(spring) }
+  for spring in Spring.all { @announce(spring) }
+  if @season.is_over() {
+    @page = :survey
+    @tell(report.summary(@season), :good)
+  }
 }
 
 // Tells the player what has just happened at a spring.
-fn App.report(edit self, spring: Spring) {
+fn App.announce(edit self, spring: Spring) {
   now = @season.now()
   outcome = @season.stand(spring).outcomes.last()
   eruption = @season.notebook.eruptions(spring).last() else return

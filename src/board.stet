@@ -3,13 +3,12 @@ import extra/tui { Frame, Style }
 import ./app { App, step_minutes }
 import ./clock
 import ./springs { Spring, spring_count }
-import ./styles
+import ./styles { name_columns }
 import ./window { Window }
 
 // There's a row for the hours, one for each geyser and one that describes the draft.
 pub const rows = spring_count + 2
 
-const name_columns = 11
 const status_columns = 20
 
 // How much of the past is shown, unless the draft is so far ahead that the board has to scroll.
@@ -36,9 +35,7 @@ pub fn draw(edit frame: Frame, app: App) {
 
   for spring in Spring.all {
     row = 1 + Int(spring)
-    is_selected = spring == app.selected
-    name = "{if is_selected { "▸" } else { " " }}{spring.title}"
-    frame.put(0, row, name.pad_end(name_columns - 1), Style { reverse: is_selected })
+    styles.put_name(edit frame, row, spring, app.selected)
     (text, style) = status(app, spring)
     frame.put(name_columns + columns + 1, row, text, style)
   }

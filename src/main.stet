@@ -5,6 +5,7 @@ import screen_io { ScreenIo }
 import terminal
 import extra/term_ui as ui
 import ./app { App }
+import ./report
 import ./season { Days }
 import ./view
 
@@ -34,11 +35,13 @@ fn run_on_screen(edit app: App) -> ui.Ending {
 
 fn main() -> u8 {
   options = cli.read<Options>("geysers") catch e { return cli.report(e) }
-  var app = App.new(options.seed else u32(Random.below(1_000_000)), options.days)
+  seed = options.seed else u32(Random.below(1_000_000))
+  var app = App.new(seed, options.days)
   ending = run_on_screen(edit app) catch e {
     return io.report(1, "geysers: can't use the terminal: {e}")
   }
 
+  Console.print("{report.summary(app.season)} To play this field again, use --seed {seed}.")
   match ending {
     :quit => 0
     :interrupted => 130  // as a shell reports Ctrl-C

@@ -5,6 +5,7 @@ import ./app { App, Page, step_minutes }
 import ./board
 import ./clock
 import ./intervals
+import ./report
 import ./scene
 import ./section
 import ./styles
@@ -38,6 +39,10 @@ fn play(edit app: App) {
     :survey => section.draw(edit frame, app)
   })
 
+  if app.season.is_over() { after_season(edit app) } else { in_season(edit app) }
+}
+
+fn in_season(edit app: App) {
   ui.canvas(height: :fixed(board.rows), (edit frame) => board.draw(edit frame, app))
   news(app)
   ui.label(" ↑↓ geyser  ←→ move  +- width  Enter post  x take down", style: styles.faint)
@@ -45,18 +50,41 @@ fn play(edit app: App) {
     " n next eruption  Space run/pause  Tab page  c compare  m mark  q quit",
     style: styles.faint,
   )
+  if app.is_confirming_quit { return confirm_quit(edit app) }
 
   draft_keys(edit app)
   notebook_keys(edit app)
+  if ui.is_pressed(:char('m')) { app.cycle_mark() }
   if ui.is_pressed(:char(' ')) { app.toggle_pause() }
   if ui.is_pressed(:char('n')) { app.pace = :skipping }
-  if ui.is_pressed(:char('q')) { ui.quit() }
+  if ui.is_pressed(:char('q')) { app.is_confirming_quit = true }
   if app.minute_length() is some(length) and ui.every("minute", length) { app.pass_minute() }
 }
 
+fn after_season(edit app: App) {
+  ui.canvas(
+    height: :fixed(board.rows),
+    (edit frame) => report.draw(edit frame, app.season, app.selected),
+  )
+  news(app)
+  ui.label(" ↑↓ geyser  Tab page  c compare  q quit", style: styles.faint)
+  notebook_keys(edit app)
+  if ui.is_pressed(:char('q')) { ui.quit() }
+}
+
+fn confirm_quit(edit app: App) {
+  ui.dialog("quit", "Leave in the middle of the season?", () => {
+    ui.label("It won't be saved.")
+    if ui.is_pressed(:char('y'), help: "leave") { ui.quit() }
+    if ui.is_pressed(:char('n'), help: "stay") or ui.is_pressed(:escape) {
+      app.is_confirming_quit = false
+    }
+
+    ui.key_help()
+  })
+}
+
 fn draft_keys(edit app: App) {
-  if ui.is_pressed(:up) { app.select(app.selected.shifted(-1)) }
-  if ui.is_pressed(:down) { app.select(app.selected.shifted(1)) }
   if ui.is_pressed(:left) { app.move_draft(-step_minutes) }
   if ui.is_pressed(:right) { app.move_draft(step_minutes) }
   if ui.is_pressed(:char(',')) { app.move_draft(-1) }
@@ -76,7 +104,8 @@ fn notebook_keys(edit app: App) {
 
   if ui.is_pressed(:tab) { app.turn_page() }
   if ui.is_pressed(:char('c')) { app.compare_next() }
-  if ui.is_pressed(:char('m')) { app.cycle_mark() }
+  if ui.is_pressed(:up) { app.select(app.selected.shifted(-1)) }
+  if ui.is_pressed(:down) { app.select(app.selected.shifted(1)) }
 }
 
 fn tabs(app: App) {
@@ -93,7 +122,7 @@ fn header(app: App) {
   ui.row(gap: 2, () => {
     ui.label(" NEXT ERUPTION EXPECTED AT", style: styles.strong)
     ui.label(clock.day_and_time(season.now()), style: styles.strong)
-    ui.label(app.pace.name, style: styles.faint)
+    if not season.is_over() { ui.label(app.pace.name, style: styles.faint) }
     ui.spacer()
     ui.label("Trust {season.trust}%")
     ui.label("Score {season.points()} ", style: styles.strong)

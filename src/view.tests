@@ -83,7 +83,29 @@ test "m marks water, then heat, then nothing, and the survey draws only the play
 test "the survey shows the real connections once the season is over" {
   var game = Game.new()
   while not game.app.season.is_over() { game.app.pass_minute() }
-  screen = game.press("4")
+  screen = game.screen()
   expect screen.contains("What was really down there")
   expect screen.count("water    nothing") + screen.count("heat     nothing") == 3
+}
+
+test "the report adds up the windows and the survey, and q then quits at once" {
+  var game = Game.new()
+  _ = game.press("m{down}{down}{down}++++{"<".repeat(9)}\r")
+  while not game.app.season.is_over() { game.app.pass_minute() }
+  screen = game.screen()
+  expect screen.contains("Dervish       6 points   1 of 1 window came true, for 2 visitors")
+  expect screen.contains("Survey      200 points")
+  expect screen.contains("The season is over, with 206 points. Your rank: Summer volunteer.")
+  _ = game.press("q")
+  expect game.session.has_quit()
+}
+
+test "leaving in mid-season asks first, and the clock waits for the answer" {
+  var game = Game.new()
+  expect game.press(" q").contains("Leave in the middle of the season?")
+  game.wait(10, 300ms)
+  expect game.press(each("n", "\x1b")).contains("Day 1 08:00  running")
+  expect not game.session.has_quit()
+  _ = game.press("qy")
+  expect game.session.has_quit()
 }
