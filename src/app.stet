@@ -18,6 +18,7 @@ pub table Page | key: Char | title: Str {
   intervals    | '2'       | "Intervals"
   traces       | '3'       | "Traces"
   survey       | '4'       | "Survey"
+  guide        | '?'       | "How to play"
 }
 
 pub type Tone = plain | good | bad
@@ -34,7 +35,7 @@ pub data App {
   pace: Pace = :paused,
   is_confirming_quit: Bool = false,
   news: News = News {
-    text: "The gates are open. Post a window for each geyser, and then press n.",
+    text: "Welcome, warden. Post a window for each geyser, then press n. New here? Press ?",
   },
 }
 

@@ -35,3 +35,19 @@ test "it says so if there's no terminal" {
   Terminal.attached = false
   expect main() == 1 and Log.lines.any(line => line.contains("can't use the terminal"))
 }
+
+test "a season that's left to run ends by itself, and says how it went" {
+  run_as_written()
+  Env.arguments = ["--seed", "7", "--days", "1"]
+  Stdin.after(1s, "? ")
+  Stdin.after(8m, "q")
+  expect main() == 0
+  expect Stdout.out.contains(
+    "0 points. Your rank: Summer volunteer. To play this field again, use --seed 7."
+  )
+}
+
+test "a season of no days is refused" {
+  Env.arguments = ["--days", "0"]
+  expect main() == 2
+}

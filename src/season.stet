@@ -18,7 +18,7 @@ pub const opening_minute = 2 * minutes_per_day + 8 * 60
 // a pool was about to boil over.
 pub const notice_minutes = 20
 
-pub type Days = Int where 1 <= it <= 365
+pub type Days = Int where 1 <= it <= 30
 
 pub type Season {
   pub readonly field: Field,

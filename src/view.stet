@@ -4,6 +4,7 @@ import extra/tui { Style }
 import ./app { App, Page, step_minutes }
 import ./board
 import ./clock
+import ./guide
 import ./intervals
 import ./report
 import ./scene
@@ -37,6 +38,7 @@ fn play(edit app: App) {
     :intervals => intervals.draw(edit frame, app)
     :traces => traces.draw(edit frame, app)
     :survey => section.draw(edit frame, app)
+    :guide => guide.draw(edit frame)
   })
 
   if app.season.is_over() { after_season(edit app) } else { in_season(edit app) }

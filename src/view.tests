@@ -109,3 +109,61 @@ test "leaving in mid-season asks first, and the clock waits for the answer" {
   _ = game.press("qy")
   expect game.session.has_quit()
 }
+
+test "? explains the game" {
+  var game = Game.new()
+  expect game.screen().contains("Press ?") and game.press("?").contains("A geyser erupts when")
+}
+
+type Step = key(u8) | wait(u8) | resize(u8, u8)
+
+test "no keys, at any size of screen, change the geysers or a window that has opened" (
+  seed: u32,
+  steps: List<Step>,
+) {
+  var game = Game { app: App.new(seed, 1), session: ui.Session.new((80, 24)) }
+  var unwatched = copy game.app.season.field
+  for step in steps.first_items(30) {
+    before = copy game.app.season
+    match step {
+      :key(choice) => {
+        events = game.session.active_events()
+        game.session.send_event(events[choice % events.size])
+      }
+      :wait(minutes) => for _ in 0..minutes {
+        if not game.app.season.is_over() { game.app.pass_minute() }
+      }
+      :resize(columns, rows) => game.session.resize((70 + Int(columns), 20 + Int(rows) / 4))
+    }
+
+    _ = game.screen()
+    while unwatched.now < game.app.season.now() { unwatched = unwatched.next() }
+    expect game.app.season.field == unwatched
+    for at, stand in before.stands {
+      expect step is :wait(_)
+        or not stand.is_locked(before.now())
+        or game.app.season.stands[at] == stand
+    }
+  }
+}
+
+test "every page can be drawn all season, wherever the draft is" {
+  var game = Game.new(each((80, 24), (133, 41), (500, 30)))
+  for round in 0..24 {
+    for _ in 0..60 { game.app.pass_minute() }
+    game.app.select(game.app.selected.shifted(1))
+    game.app.move_draft([-10_000, 0, 10_000][round % 3])
+    game.app.post()
+    for page in Page.all { expect game.press("{page.key}").contains(game.app.news.text) }
+  }
+}
+
+test "the longest season can be played to its end" {
+  var game = Game { app: App.new(5, 30), session: ui.Session.new((80, 24)) }
+  while not game.app.season.is_over() {
+    if game.app.season.stand(:abbot).window is none { game.app.post() }
+    game.app.pass_minute()
+  }
+
+  for page in Page.all { expect game.press("{page.key}").contains("Day 31 08:00") }
+}

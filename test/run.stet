@@ -29,6 +29,10 @@ fn main() {
   terminal = Exec.stream(child, :input) else panic("it has no terminal")
   var screen = tui.Pane.new(80, 24, 0)
   wait_for(terminal, edit screen, "Abbot")
+  terminal.add("\r".bytes)
+  wait_for(terminal, edit screen, "The sign at Abbot says")
+  terminal.add(" ".bytes)
+  wait_for(terminal, edit screen, "running")
   terminal.add("qy".bytes)
 
   // Read to the end, since it can't end while the terminal's buffer is full.

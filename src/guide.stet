@@ -1,0 +1,55 @@
+// The page that explains the game.
+import extra/tui { Frame }
+import ./crowd { gathering_minutes }
+import ./season { notice_minutes }
+import ./styles
+
+const sections: List<(Text, List<Text>)> = [
+  (
+    "Watch",
+    [
+      "A geyser erupts when its pool is at the brim and it reaches 100°.",
+      "A long eruption drains it further, so the next one comes later.",
+      "Thick steam means that the coming eruption will be a long one.",
+    ],
+  ),
+  (
+    "Post",
+    [
+      "Say when each will next start, at least {notice_minutes} minutes ahead. Narrower",
+      "pays more. You can change a window until it opens, but not after.",
+      "Besides ←→, the keys , . move it a minute and < > half an hour.",
+    ],
+  ),
+  (
+    "Visitors",
+    [
+      "They gather for {gathering_minutes} minutes before it opens, and tip if it's",
+      "right. They wander off after an hour or so. Misses lose their trust.",
+    ],
+  ),
+  (
+    "Discover",
+    [
+      "Some springs steal water or heat from each other, which delays",
+      "them. Look for dips in the traces, and mark them on the survey.",
+    ],
+  ),
+]
+
+pub fn draw(edit frame: Frame) {
+  var row = 1
+  for (heading, lines) in sections {
+    frame.put(1, row, heading, styles.strong)
+    for line in lines {
+      frame.put(styles.name_columns, row, line, styles.plain)
+      row += 1
+    }
+  }
+}
+
+test "every line fits the smallest screen" {
+  var frame = Frame.new((80, 12))
+  draw(edit frame)
+  for (_, lines) in sections { expect lines.all(line => frame.text().contains(line)) }
+}
