@@ -41,6 +41,14 @@ pub fn Field.chamber(self, spring: Spring) -> Chamber { @chambers[Int(spring)] }
 pub fn Field.next(self) -> Field {
   claim result.now == @now + 1 and result.plumbing == @plumbing
 
+  // Robbed or not, a resting geyser erupts just when it's full and boiling.
+  claim every spring: Spring {
+    if not @chamber(spring).is_erupting {
+      result.chamber(spring).is_erupting
+        == (result.chamber(spring).water == full and result.chamber(spring).heat == full)
+    }
+  }
+
   // While none of the springs that it's connected to is erupting, a spring goes its own way.
   claim every spring: Spring {
     if @is_left_alone(spring) {

@@ -19,6 +19,16 @@ pub fn Plumbing.between(self, one: Spring, other: Spring) -> Link? { @slots[slot
 pub fn Plumbing.set(edit self, one: Spring, other: Spring, link: Link?) {
   require one != other
 
+  // That pair is changed, whichever way round it's asked for, and no other pair is.
+  claim every a: Spring, b: Spring {
+    @between(a, b)
+      == if (a == one and b == other) or (a == other and b == one) {
+        link
+      } else {
+        (old self).between(a, b)
+      }
+  }
+
   @slots[slot(one, other)] = link
 }
 
