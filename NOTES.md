@@ -13,3 +13,18 @@
 5. A narrower correct window never scores less than a wider one.
 6. A window pays if the eruption starts inside it, only then, and only once.
 7. The notebook shows what really happened.
+
+## Other rules
+- The notebook has two days of records when the season opens, at 08:00 on day 1. A season lasts from 1 to 30 days, and the park never closes.
+- An eruption lasts from 4 to 12 minutes, by how much steam was trapped. An interval runs from one start to the next.
+- The ground's supply of water, heat and steam changes every 45 minutes, by the seed alone.
+- A field has three connections, at least one of each kind. Each runs both ways, and no spring has two of one kind. A spring isn't robbed while it's erupting itself.
+- A window is for the geyser's next eruption, and includes both of its end minutes. An eruption before it opens spoils it.
+- A changed window needs the same 20 minutes' notice as a new one. Changing one or taking it down costs nothing, and its visitors stay while their patience lasts.
+- Visitors arrive during the 45 minutes before a window opens, and each waits from 50 to 69 minutes. They all leave after an eruption.
+- Trust is the share of a full crowd that comes. It starts at 60%, gains 4 for a correct window and loses 8 for a wrong one, and stays between 20% and 100%. A wrong window costs no points.
+- A window has to open before the season ends. One that's still undecided then counts for nothing.
+- The suggested draft goes by the geyser's average interval alone.
+- The survey can be changed until the season ends, and isn't scored if the player leaves early. A mark of the wrong kind is a wrong mark.
+- The rank goes by points per day.
+- The clock waits while the terminal is too small, or the player is being asked whether to quit.
