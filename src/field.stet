@@ -1,6 +1,5 @@
 // The geyser field: its chambers, the connections between them and the ground that feeds them. All
 // of it follows from a seed, and nothing here knows about windows or visitors.
-import arrays
 import random
 import ./chamber { Chamber, Supply, eruption_cost, full }
 import ./plumbing { Link, Plumbing }
@@ -27,10 +26,11 @@ pub type Field {
 pub fn Field.new(seed: u32) -> Field {
   var rng = random.new(seed), recoveries: [Recovery; 5] = [11, 13, 15, 17, 19]
   rng.shuffle(edit recoveries)
-  chambers = arrays.map(recoveries, _ => {
+  var chambers = [Chamber { water: 0, heat: 0 }; 5]
+  for edit chamber in chambers {
     level = rng.between(full / 4, full - 1)
-    Chamber { water: level, heat: level }
-  })
+    chamber = Chamber { water: level, heat: level }
+  }
 
   Field { seed, recoveries, plumbing: Plumbing.random(edit rng), chambers }
 }
@@ -56,7 +56,9 @@ pub fn Field.next(self) -> Field {
     }
   }
 
-  Field { ..self, chambers: arrays.map(Spring.all, spring => @next_chamber(spring)), now: @now + 1 }
+  var chambers = @chambers
+  for at, spring in Spring.all { chambers[at] = @next_chamber(spring) }
+  Field { ..self, chambers, now: @now + 1 }
 }
 
 spec fn Field.is_left_alone(self, spring: Spring) -> Bool {

@@ -1,5 +1,4 @@
 // The warden's automatic notebook. It holds only what can be seen from the surface.
-import arrays
 import ./chamber { Store }
 import ./field { Field }
 import ./springs { Spring }
@@ -19,15 +18,15 @@ pub data Reading { water: Store, heat: Store }
 
 pub type Notebook {
   logs: [List<Eruption>; 5] = [[], [], [], [], []],
-  // One for each minute, with the latest last.
-  readings: Deque<[Reading; 5]> = Deque(),
+  // The five springs' readings for each minute, with the latest last.
+  readings: Deque<List<Reading>> = Deque(),
 }
 
 pub fn Notebook.new() -> Notebook { Notebook {} }
 
 // Call this once for each minute.
 pub fn Notebook.record(edit self, field: Field) {
-  @readings.push_back(arrays.map(field.chambers, it => Reading { water: it.water, heat: it.heat }))
+  @readings.push_back(field.chambers.map(it => Reading { water: it.water, heat: it.heat }))
   if @readings.size > trace_minutes { _ = @readings.pop_front() }
 
   for spring in Spring.all {

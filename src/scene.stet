@@ -1,5 +1,4 @@
 // The view from the warden's hut: pools, steam, plumes and visitors under the midnight sun.
-import arrays
 import math { tau }
 import random
 import extra/tui { Color, Frame, Style }
@@ -69,13 +68,16 @@ fn Sky.paint(self, edit frame: Frame, column: Int, row: Int, glyph: Str, color: 
 }
 
 fn mix(from: [F64; 3], to: [F64; 3], share: F64) -> [F64; 3] {
-  arrays.map([0, 1, 2], at => from[at] + (to[at] - from[at]) * share)
+  var mixed = from
+  for at, edit channel in mixed { channel += (to[at] - channel) * share }
+  mixed
 }
 
 fn color_of(channels: [F64; 3]) -> Color {
-  [red, green, blue] = arrays.map(channels, channel => u8(channel.to_int_clamped(0, 255)))
-  :rgb(red, green, blue)
+  :rgb(channel_byte(channels[0]), channel_byte(channels[1]), channel_byte(channels[2]))
 }
+
+fn channel_byte(channel: F64) -> u8 { u8(channel.to_int_clamped(0, 255)) }
 
 fn draw_landscape(edit frame: Frame, sky: Sky) {
   for row in 0..frame.rows {

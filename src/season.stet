@@ -1,5 +1,4 @@
 // One game: the field, the notebook that watches it and the warden's windows.
-import arrays
 import ./crowd { Trust }
 import ./field { Field }
 import ./notebook { Notebook }
@@ -51,7 +50,7 @@ pub fn Season.new(seed: u32, days: Days) -> Season {
   }
 
   last_minute = opening_minute + days * minutes_per_day
-  Season { field, notebook, stands: arrays.map(Spring.all, _ => Stand.new()), last_minute }
+  Season { field, notebook, stands: [Stand.new(); 5], last_minute }
 }
 
 pub fn Season.now(self) -> Size { @field.now }
