@@ -17,6 +17,7 @@
 ## Other rules
 - The notebook has two days of records when the season opens, at 08:00 on day 1. A season lasts from 1 to 30 days, and the park never closes.
 - An eruption lasts from 4 to 12 minutes, by how much steam was trapped. An interval runs from one start to the next.
+- A dot on the intervals page counts the compared spring's eruptions that started in that interval, from its first minute up to the next interval's. Where two dots fall in one cell, the later one shows.
 - The ground's supply of water, heat and steam changes every 45 minutes, by the seed alone.
 - A field has three connections, at least one of each kind. Each runs both ways, and no spring has two of one kind. A spring isn't robbed while it's erupting itself.
 - A window is for the geyser's next eruption, and includes both of its end minutes. An eruption before it opens spoils it.

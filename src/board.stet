@@ -47,7 +47,7 @@ pub fn draw(edit frame: Frame, app: App) {
 fn timeline_cell(app: App, spring: Spring, minute: Int) -> (Str, Style) {
   season = app.season
   end = minute + step_minutes
-  if season.notebook.count_between(spring, minute - 1, end) > 0 { return ("▲", styles.strong) }
+  if season.notebook.count_between(spring, minute, end) > 0 { return ("▲", styles.strong) }
   if minute <= season.now() < end { return ("│", styles.strong) }
   if season.stand(spring).window is some(posted) and overlaps(posted, minute) {
     return ("█", if posted.has_opened(season.now()) { styles.good } else { posted_style })

@@ -1,3 +1,6 @@
+import ./helpers { History }
+import ./springs { Spring }
+
 fn page(app: App) -> List<Text> {
   var frame = Frame.new((80, 12))
   draw(edit frame, app)
@@ -39,4 +42,58 @@ test "no row is marked while the eruption is still going" {
   app = App.new(1, 1)
   expect app.season.field.chamber(:abbot).is_erupting
   expect not page(app).any(line => line.starts_with("▸"))
+}
+
+// Returns the plot's dots, by their row and column.
+fn dots(lines: [Text]) -> Map<(Int, Int), Char> {
+  var found = Map<(Int, Int), Char>()
+  for row in 1..=9 {
+    for column in dot_columns(lines[row]) { found[(row, column)] = lines[row].char_list()[column] }
+  }
+
+  found
+}
+
+// Where two dots fall in one cell, the later one shows.
+fn expected_dots(history: History, selected: Spring, compared: Spring) -> Map<(Int, Int), Char> {
+  bursts = history.bursts(selected)
+  var longest = 0, expected = Map<(Int, Int), Char>()
+  for at in 1..bursts.size {
+    longest = max(longest, bursts[at].start - bursts[at - 1].start)
+  }
+
+  minutes_per_column = (longest + 15).ceil_div(49)
+  for at in 1..bursts.size {
+    (burst, next) = (bursts[at - 1], bursts[at])
+    var times = 0
+    for minute in burst.start..next.start {
+      if history.starts_at(compared, minute) { times += 1 }
+    }
+
+    cell = (13 - (burst.end - burst.start), 9 + (next.start - burst.start) / minutes_per_column)
+    expected[cell] = ['○', '◐', '●'][min(times, 2)]
+  }
+
+  expected
+}
+
+test "each dot says how often the compared spring really erupted in that interval" (seed: u32) {
+  var app = App.new(seed, 1)
+  history = History.new(seed, app.season.now())
+  for selected in Spring.all {
+    for compared in Spring.all.filter(it => it != selected) {
+      (app.selected, app.compared) = (selected, compared)
+      expect dots(page(app)) == expected_dots(history, selected, compared)
+    }
+  }
+}
+
+test "an eruption that starts in the same minute counts in the interval that it opens" {
+  var app = App.new(1, 1)
+  history = History.new(1, app.season.now())
+  expect history.starts_at(:ember, 1504) and history.starts_at(:cauldron, 1504)
+
+  // That was the first of Cauldron's two eruptions in an interval of 183 minutes.
+  (app.selected, app.compared) = (:ember, :cauldron)
+  expect dots(page(app)) == expected_dots(history, :ember, :cauldron)
 }

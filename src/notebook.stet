@@ -58,9 +58,10 @@ pub fn Notebook.mean_interval(self, spring: Spring) -> Int? {
   if cycles.is_empty() { none } else { cycles.sum(cycle => cycle.interval) / cycles.size }
 }
 
-// Counts a spring's eruptions that started after one minute and before another.
-pub fn Notebook.count_between(self, spring: Spring, after: Int, before: Int) -> Size {
-  @eruptions(spring).count(eruption => after < eruption.start < before)
+// Counts a spring's eruptions that started at `from` or later, and before `until`. So spans that
+// meet end to end count each eruption once.
+pub fn Notebook.count_between(self, spring: Spring, from: Int, until: Int) -> Size {
+  @eruptions(spring).count(eruption => from <= eruption.start < until)
 }
 
 // Returns none for a time that the traces don't reach back to.

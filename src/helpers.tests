@@ -1,0 +1,37 @@
+// What really happened in a field, worked out from the field alone, for tests to hold the notebook
+// and the screen up against.
+import ./field { Field }
+import ./springs { Spring }
+
+// `end` is the first minute after it.
+pub data Burst { start: Int, end: Int }
+
+// The field at each minute, from minute 0.
+pub data History { fields: List<Field> }
+
+pub fn History.new(seed: u32, last_minute: Int) -> History {
+  var fields: List<Field> = [Field.new(seed)]
+  for minute in 0..last_minute { fields.push(fields[minute].next()) }
+  History { fields }
+}
+
+pub fn History.is_erupting(self, spring: Spring, minute: Int) -> Bool {
+  @fields[minute].chambers[Int(spring)].is_erupting
+}
+
+pub fn History.starts_at(self, spring: Spring, minute: Int) -> Bool {
+  @is_erupting(spring, minute) and not @is_erupting(spring, minute - 1)
+}
+
+// Returns a spring's eruptions, oldest first.
+pub fn History.bursts(self, spring: Spring) -> List<Burst> {
+  var bursts = List<Burst>()
+  for start in 1..@fields.size {
+    if not @starts_at(spring, start) { continue }
+    var end = start
+    while end < @fields.size and @is_erupting(spring, end) { end += 1 }
+    bursts.push(Burst { start, end })
+  }
+
+  bursts
+}
