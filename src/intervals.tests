@@ -1,5 +1,6 @@
 import ./helpers { History }
 import ./springs { Spring }
+import ./window { Window }
 
 fn page(app: App) -> List<Text> {
   var frame = Frame.new((80, 12))
@@ -96,4 +97,57 @@ test "an eruption that starts in the same minute counts in the interval that it 
   // That was the first of Cauldron's two eruptions in an interval of 183 minutes.
   (app.selected, app.compared) = (:ember, :cauldron)
   expect dots(page(app)) == expected_dots(history, :ember, :cauldron)
+}
+
+fn two_digits(number: Int) -> Text { "{number / 10}{number % 10}" }
+
+fn expected_log(history: History, spring: Spring) -> List<List<Text>> {
+  var lines = List<List<Text>>(), next_start: Int? = none
+  for burst in history.bursts(spring).reversed().first_items(10) {
+    began = "{two_digits(burst.start / 60 % 24)}:{two_digits(burst.start % 60)}"
+    next: Text = if next_start is some(start) {
+      "{(start - burst.start) / 60}h{two_digits((start - burst.start) % 60)}"
+    } else if burst.end == history.fields.size {
+      "now"
+    } else {
+      "?"
+    }
+
+    lines.push([began, "{burst.end - burst.start}", "min", next])
+    next_start = burst.start
+  }
+
+  lines
+}
+
+fn log_words(line: Str) -> List<Text> {
+  var log = ""
+  for char in line.char_list()[60..] { log.push_char(char) }
+  log.words().map(word => "{word}")
+}
+
+test "the log says when each eruption began, how long it lasted and how soon the next began" (
+  seed: u32,
+  minutes_played: u8,
+) {
+  var app = App.new(seed, 1)
+  for _ in 0..minutes_played { app.pass_minute() }
+  history = History.new(seed, app.season.now())
+  for spring in Spring.all {
+    app.select(spring)
+    expected = expected_log(history, spring)
+    lines = page(app)
+    expect lines[0].starts_with(" {spring.title}: ")
+    expect lines[1..1 + expected.size].map(line => log_words(line)) == expected
+  }
+}
+
+test "the axis, the draft and the wait so far are on the same scale as the dots" {
+  // Abbot last erupted 50 minutes ago, for 8 minutes. A column is 8 minutes, from column 9.
+  var app = App.new(3, 1)
+  app.draft = Window { opens: app.season.now() - 50 + 120, width: :sixty }
+  lines = page(app)
+  expect lines[5].starts_with("▸ 8 min │━━━━━━·········░░░░░░░░······◐···················  ")
+  expect lines[10].starts_with("        └───────┴1h─────┴2h────┴3h─────┴4h────┴5h─────┴6h─  ")
+  expect lines[11] == " Meanwhile Bellows erupted: ○ never  ◐ once  ● more  ━ wait so far  ░ draft"
 }

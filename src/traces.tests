@@ -1,3 +1,4 @@
+import ./helpers { History }
 import ./plumbing { Link }
 
 // Returns the page's cells, by row and then by column.
@@ -35,4 +36,40 @@ test "a trace dips only under an eruption of the spring itself, or of one that s
   }
 
   expect stolen_dips >= 6
+}
+
+// At 80 columns, each of the 72 from column 7 on covers five minutes.
+test "the traces show the real gauges, and who else was really erupting" (
+  seed: u32,
+  minutes_played: u8,
+  selected: Spring,
+) {
+  var app = App.new(seed, 1)
+  for _ in 0..minutes_played { app.pass_minute() }
+  app.select(selected)
+  history = History.new(seed, app.season.now())
+  for _ in 0..4 {
+    app.compare_next()
+    cells = page(app)
+    for column in 7..79 {
+      last = app.season.now() - (78 - column) * 5
+      chamber = history.fields[last].chambers[Int(selected)]
+      expect bar_height(cells, :water, column) == chamber.water * 32 / 10_000
+      expect bar_height(cells, :heat, column) == chamber.heat * 32 / 10_000
+
+      others = Spring.all.filter(
+        it => it != selected and [0, 1, 2, 3, 4].any(ago => history.is_erupting(it, last - ago))
+      )
+      shown = if others.has(app.compared) { some(app.compared) } else { others.first() }
+      expect cells[5][column] == if others.has(app.compared) { '┊' } else { ' ' }
+      expect "{cells[10][column]}" == if shown is some(other) { other.title[..1] } else { " " }
+    }
+  }
+}
+
+test "the hours are marked where they begin" {
+  var frame = Frame.new((80, 12))
+  draw(edit frame, App.new(1, 1))
+  expect frame.text().lines()[11]
+    == "       6h ago      5h ago      4h ago      3h ago      2h ago      1h ago"
 }
