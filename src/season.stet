@@ -28,6 +28,9 @@ pub type Season {
   pub readonly marks: Plumbing = Plumbing.empty(),
   pub readonly last_minute: Size,
 }
+  // The notebook has no eruption that's still to come.
+  claim @notebook.is_all_before(@field.now + 1)
+
   // The underground connections stay fixed.
   claim every method { @field.plumbing == (old @field).plumbing }
 
@@ -45,6 +48,8 @@ pub type Season {
 pub fn Season.new(seed: u32, days: Days) -> Season {
   var field = Field.new(seed), notebook = Notebook.new()
   while field.now < opening_minute {
+    invariant notebook.is_all_before(field.now + 1)
+
     field = field.next()
     notebook.record(field)
   }
@@ -117,6 +122,16 @@ pub fn Season.pass_minute(edit self) {
       @field.now,
       @field.chamber(spring).is_erupting and not (old @field).chamber(spring).is_erupting,
     )
+  }
+
+  // The notebook logs this minute just for the springs that are erupting, and keeps the rest.
+  claim every spring: Spring, minute: Int {
+    @notebook.has_logged(spring, minute)
+      == if minute == @field.now {
+        @field.chamber(spring).is_erupting
+      } else {
+        (old @notebook).has_logged(spring, minute)
+      }
   }
 
   before = replace(edit @field, @field.next())
