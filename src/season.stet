@@ -45,6 +45,18 @@ pub type Season {
     }
   }
 
+  // Nothing that the warden does costs trust or visitors, or rewrites the past.
+  claim every method except [pass_minute] {
+    @trust == old @trust and identical(@notebook, old @notebook) and every spring: Spring {
+      identical(@stand(spring).crowd, (old self).stand(spring).crowd)
+        and @stand(spring).outcomes == (old self).stand(spring).outcomes
+    }
+  }
+
+  // The season's length is fixed, and only the warden changes the survey.
+  claim every method { @last_minute == old @last_minute }
+  claim every method except [mark] { @marks == old @marks }
+
 pub fn Season.new(seed: u32, days: Days) -> Season {
   var field = Field.new(seed), notebook = Notebook.new()
   while field.now < opening_minute {
@@ -85,6 +97,7 @@ pub fn Season.post(edit self, spring: Spring, window: Window) {
 
   claim if succeeds { @stand(spring).window == some(window) }
   claim if fails { identical(self, old self) }
+  claim keeps_other_windows(old self, self, spring)
 
   if @stand(spring).is_locked(@now()) { fail Refusal.already_open }
   if window.opens >= @last_minute { fail Refusal.after_season }
@@ -95,15 +108,33 @@ pub fn Season.post(edit self, spring: Spring, window: Window) {
 pub fn Season.withdraw(edit self, spring: Spring) {
   claim succeeds == not (old self).stand(spring).is_locked(@now())
   claim if succeeds { @stand(spring).window is none }
+  claim if fails { identical(self, old self) }
+  claim keeps_other_windows(old self, self, spring)
 
   if @stand(spring).is_locked(@now()) { fail Refusal.already_open }
   @stands[Int(spring)].set_window(none, @field.now)
 }
 
+spec fn keeps_other_windows(before: Season, after: Season, spring: Spring) -> Bool {
+  every other: Spring {
+    other == spring or after.stand(other).window == before.stand(other).window
+  }
+}
+
 pub fn Season.mark(edit self, one: Spring, other: Spring, link: Link?) {
   require one != other
 
+  claim succeeds == (@field.now < @last_minute)
   claim if @is_over() { fails and @marks == old @marks }
+  claim identical(@stands, old @stands)
+
+  // That pair gets the mark, and the others keep theirs.
+  claim if succeeds {
+    every a: Spring, b: Spring {
+      is_pair = (a == one and b == other) or (a == other and b == one)
+      @marks.between(a, b) == if is_pair { link } else { (old @marks).between(a, b) }
+    }
+  }
 
   if @is_over() { fail Refusal.survey_closed }
   @marks.set(one, other, link)

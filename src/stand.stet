@@ -17,6 +17,9 @@ pub type Stand {
 pub fn Stand.new() -> Stand { Stand { crowd: Crowd.new() } }
 
 pub fn Stand.is_locked(self, now: Size) -> Bool {
+  // It's locked from the very minute that it opens, and no sooner.
+  claim result == (@window is some(posted) and posted.opens <= now)
+
   @window is some(posted) and posted.has_opened(now)
 }
 

@@ -39,6 +39,17 @@ test "keys choose a geyser, shape a window, post it and take it down" {
   expect game.app.season.stand(:bellows).window is none
 }
 
+test "x takes down the chosen geyser's window, and no other" {
+  var game = Game.new()
+  _ = game.press("\r{down}".repeat(5))
+  chosen = each(0..5)
+  expected =
+    [0, 1, 2, 3, 4].map(at => if at == chosen { none } else { game.app.season.stands[at].window })
+  expect expected.count(window => window is not none) == 4
+  _ = game.press("{down.repeat(chosen)}x")
+  expect game.app.season.stands.map(stand => stand.window) == expected
+}
+
 test "the board scrolls to follow a draft that's far ahead" {
   var game = Game.new()
   screen = game.press(">".repeat(20))
