@@ -78,6 +78,9 @@ pub fn Season.stand(self, spring: Spring) -> read Stand { @stands[Int(spring)] }
 
 // The survey counts only at the end, since the score would otherwise give its answers away.
 pub fn Season.points(self) -> Int {
+  // Until then the score is just what the five stands have earned.
+  claim if @field.now < @last_minute { result == Spring.all.sum(spring => @stand(spring).points) }
+
   for_survey = if @is_over() { survey.points(@marks, @field.plumbing) } else { 0 }
   @stands.sum(stand => stand.points) + for_survey
 }

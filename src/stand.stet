@@ -13,6 +13,30 @@ pub type Stand {
   pub readonly points: Size = 0,
   pub readonly outcomes: List<Outcome> = [],
 }
+  // Every point is accounted for by a window that came true.
+  claim @points == @outcomes.sum(outcome => outcome.points)
+  claim every outcome in @outcomes { is_fair(outcome) }
+
+spec fn is_fair(outcome: Outcome) -> Bool {
+  Window { opens, width } = outcome.window
+  match outcome.verdict {
+    :early => outcome.at < opens and outcome.points == 0
+    :late => outcome.at > opens + width.minutes and outcome.points == 0
+    :correct => opens <= outcome.at <= opens + width.minutes
+      and outcome.points == width.prize + min(outcome.visitors, width.draw)
+  }
+}
+
+// Of any two correct windows, at any geysers and in any seasons, the narrower was paid no less.
+pub proof fn narrower_was_paid_no_less(one: Stand, other: Stand) {
+  claim every narrow in one.outcomes {
+    every wide in other.outcomes {
+      if narrow.verdict is :correct and narrow.window.width.minutes < wide.window.width.minutes {
+        narrow.points >= wide.points
+      }
+    }
+  }
+}
 
 pub fn Stand.new() -> Stand { Stand { crowd: Crowd.new() } }
 
@@ -33,6 +57,17 @@ pub fn Stand.set_window(edit self, window: Window?, now: Size) {
 // Returns the window's verdict if this minute decides it, in which case it comes off the sign.
 pub fn Stand.pass_minute(edit self, now: Size, eruption_starts: Bool, trust: Trust) -> Verdict? {
   claim follows(old self, self, now, eruption_starts)
+
+  // A window that comes off the sign is recorded, with the verdict that's returned.
+  claim (result is not none) == (old @window is not none and @window is none)
+  claim if result is some(verdict) {
+    @outcomes.last() is some(outcome)
+      and @outcomes == old @outcomes + [outcome]
+      and some(outcome.window) == old @window
+      and (outcome.verdict, outcome.at, outcome.visitors) == (verdict, now, (old @crowd).size())
+  } else {
+    @outcomes == old @outcomes
+  }
 
   verdict = @settle(now, eruption_starts)
   if eruption_starts { @audience = replace(edit @crowd, Crowd.new()).size() }

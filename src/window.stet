@@ -16,6 +16,7 @@ pub fn Width.stepped(self, steps: Int) -> Width? { Width.all.get(Int(self) + ste
 
 pub fn points(width: Width, visitors: Size) -> Size {
   claim result > 0
+  claim result == width.prize + if visitors < width.draw { visitors } else { width.draw }
 
   width.prize + min(visitors, width.draw)
 }
@@ -50,6 +51,9 @@ pub fn Window.verdict(self, now: Size, eruption_starts: Bool) -> Verdict? {
 }
 
 expect points(:ten, 0) == 60 and points(:ten, 12) == 72 and points(:ten, 500) == 100
+expect Width.all.map(width => width.minutes) == [5, 10, 20, 30, 45, 60]
+expect Width.all.map(width => points(width, 0)) == [100, 60, 35, 20, 10, 4]
+expect Width.all.map(width => points(width, 99)) == [150, 100, 60, 35, 20, 10]
 expect Width.five.stepped(-1) is none and Width.five.stepped(1) == :ten
 
 test "both ends of a window count" {
