@@ -22,6 +22,20 @@ pub fn Crowd.size(self) -> Size { @departures.size }
 
 // Lets those who have waited too long wander off, and brings in those whom the window draws.
 pub fn Crowd.pass_minute(edit self, now: Size, posted: Window?, trust: Trust) {
+  // Visitors leave when their patience runs out and not before, whatever is on the sign.
+  spec staying = (old @departures).filter(departure => departure > now)
+  claim @departures.size >= staying.size and @departures[..staying.size] == staying
+
+  // Each newcomer will wait from 50 to 69 minutes.
+  claim every at in staying.size..@departures.size { 50 <= @departures[at] - now <= 69 }
+
+  // They come only in the 45 minutes before a window opens, and only while there's room.
+  claim if @departures.size > staying.size {
+    posted is some(window)
+      and 1 <= window.opens - now <= 45
+      and @departures.size <= window.width.draw
+  }
+
   @departures.retain(departure => departure > now)
   window = posted else return
   for _ in 0..min(arrivals(window, now, trust), window.width.draw - @size()) {

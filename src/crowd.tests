@@ -23,6 +23,21 @@ test "they wander off a few at a time after a long wait" {
   expect crowd_at(170, :twenty) == 0
 }
 
+test "a full crowd has visitors who wait for each length of time from 50 to 69 minutes" {
+  var crowd = Crowd.new(), waits = Set<Int>()
+  for now in 0..100 {
+    before = crowd.size()
+    crowd.pass_minute(now, Window { opens: 100, width: :five }, 100)
+    for departure in crowd.departures[before..] { waits.add(departure - now) }
+  }
+
+  expect waits.size == 20 and waits.all(wait => 50 <= wait <= 69)
+}
+
+test "with full notice, the share of a crowd that comes is the trust" (width: Width, trust: Trust) {
+  expect crowd_at(99, width, trust) == [50, 40, 25, 15, 10, 6][Int(width)] * trust / 100
+}
+
 test "putting a window off again and again doesn't pile up a crowd" {
   var crowd = Crowd.new()
   for now in 0..500 {

@@ -180,5 +180,13 @@ pub fn Season.pass_minute(edit self) {
 
 // Trust is lost twice as fast as it's won, and a few visitors will always come.
 fn trust_after(trust: Trust, verdict: Verdict) -> Trust {
+  claim if verdict is :correct {
+    result == if trust <= 96 { trust + 4 } else { 100 }
+  }
+
+  claim if verdict is :early | :late {
+    result == if trust >= 28 { trust - 8 } else { 20 }
+  }
+
   if verdict is :correct { min(trust + 4, 100) } else { max(trust - 8, 20) }
 }

@@ -66,6 +66,27 @@ test "trust rises with a correct window, and falls with a wrong one" {
   expect season.trust == trust
 }
 
+// Posts a window for Abbot that comes true or is spoiled, and returns the trust afterward.
+fn Season.trust_after_window(edit self, is_correct: Bool) -> Int {
+  // Its next eruption may be too soon for a window.
+  while next_start(self, :abbot) < @now() + 20 { @pass_minute() }
+  start = next_start(self, :abbot)
+  @post(:abbot, Window { opens: if is_correct { start } else { start + 1 }, width: :five })
+  @run_until(start)
+  @trust
+}
+
+test "trust can climb to 100% and fall to 20%, and goes no further" {
+  var season = Season.new(1, 5)
+  for trust in [64, 68, 72, 76, 80, 84, 88, 92, 96, 100, 100] {
+    expect season.trust_after_window(true) == trust
+  }
+
+  for trust in [92, 84, 76, 68, 60, 52, 44, 36, 28, 20, 20] {
+    expect season.trust_after_window(false) == trust
+  }
+}
+
 type Move = post(Spring, u8, Width) | withdraw(Spring) | wait(u8)
 
 test "the geysers do the same whatever is posted" (seed: u32, moves: List<Move>) {

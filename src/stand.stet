@@ -69,6 +69,9 @@ pub fn Stand.pass_minute(edit self, now: Size, eruption_starts: Bool, trust: Tru
     @outcomes == old @outcomes
   }
 
+  // An eruption's audience is all who were waiting, and none of them stays for the next.
+  claim if eruption_starts { @audience == (old @crowd).size() and @crowd.size() == 0 }
+
   verdict = @settle(now, eruption_starts)
   if eruption_starts { @audience = replace(edit @crowd, Crowd.new()).size() }
   @crowd.pass_minute(now, @window, trust)
