@@ -87,6 +87,16 @@ test "trust can climb to 100% and fall to 20%, and goes no further" {
   }
 }
 
+test "the crowd that comes goes by the trust at the time" {
+  var season = Season.new(1, 5)
+  (is_correct, visitors) = each((true, 50), (false, 10))
+  for _ in 0..10 { _ = season.trust_after_window(is_correct) }
+  while next_start(season, :abbot) < season.now() + 60 { season.pass_minute() }
+  season.post(:abbot, Window { opens: season.now() + 50, width: :five })
+  season.run_until(season.now() + 50)
+  expect season.stand(:abbot).crowd.size() == visitors
+}
+
 type Move = post(Spring, u8, Width) | withdraw(Spring) | wait(u8)
 
 test "the geysers do the same whatever is posted" (seed: u32, moves: List<Move>) {
