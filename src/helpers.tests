@@ -1,6 +1,7 @@
 // What really happened in a field, worked out from the field alone, for tests to hold the notebook
 // and the screen up against.
 import ./field { Field }
+import ./season { Season }
 import ./springs { Spring }
 
 // `end` is the first minute after it.
@@ -34,4 +35,12 @@ pub fn History.bursts(self, spring: Spring) -> List<Burst> {
   }
 
   bursts
+}
+
+// Looks into the future, as no player can.
+pub fn next_start(season: Season, spring: Spring) -> Size {
+  var field = copy season.field
+  while field.chamber(spring).is_erupting { field = field.next() }
+  while not field.chamber(spring).is_erupting { field = field.next() }
+  field.now
 }

@@ -1,15 +1,8 @@
+import ./helpers { next_start }
 import ./window { Width }
 
 fn Season.run_until(edit self, minute: Int) {
   while @now() < minute { @pass_minute() }
-}
-
-// Looks into the future, as no player can.
-fn next_start(season: Season, spring: Spring) -> Size {
-  var field = copy season.field
-  while field.chamber(spring).is_erupting { field = field.next() }
-  while not field.chamber(spring).is_erupting { field = field.next() }
-  field.now
 }
 
 // Returns a new season, a spring in it that's over an hour from erupting, and when it will.
