@@ -1,3 +1,6 @@
+import ./helpers { History, next_start }
+import ./window { Width }
+
 fn App.skip(edit self) {
   @pace = :skipping
   while @minute_length() is not none { @pass_minute() }
@@ -26,6 +29,76 @@ test "skipping stops at the geyser whose eruption has just ended" {
   app.skip()
   last = app.season.notebook.eruptions(app.selected).last() else panic("it has erupted")
   expect app.pace is :paused and last.start + last.duration == app.season.now()
+}
+
+// Returns the first minute after this one at which an eruption ends or a window runs out, and the
+// westernmost spring at which it does. An eruption that starts by then makes a window's end moot.
+fn next_stop(history: History, season: Season) -> (Int, Spring) {
+  for minute in season.now() + 1..history.fields.size {
+    for spring in Spring.all {
+      if history.is_erupting(spring, minute - 1) and not history.is_erupting(spring, minute) {
+        return (minute, spring)
+      }
+
+      window = season.stand(spring).window else continue
+      if minute == window.opens + window.width.minutes + 1 and minute < next_start(season, spring) {
+        return (minute, spring)
+      }
+    }
+  }
+
+  panic("nothing erupted")
+}
+
+test "skipping stops at the first eruption to end or window to run out" (
+  seed: u32,
+  posts: List<(Spring, u8, Width)>,
+) {
+  var app = App.new(seed, 1)
+  history = History.new(seed, app.season.now() + 1440)
+  for (spring, lead, width) in posts.first_items(10) {
+    app.season.post(spring, Window { opens: app.season.now() + 20 + lead % 40, width }) catch _ {}
+  }
+
+  for _ in 0..8 {
+    expected = next_stop(history, app.season)
+    app.skip()
+    expect (app.season.now(), app.selected) == expected and app.pace is :paused
+  }
+}
+
+// Returns a game in which Abbot's window runs out this long before its eruption of 11:38 starts.
+// The clock stands a minute before it runs out.
+fn about_to_run_out(minutes_before: Int) -> App {
+  var app = App.new(3, 1)
+  runs_out = next_start(app.season, :abbot) - minutes_before
+  app.season.post(:abbot, Window { opens: runs_out - 11, width: :ten })
+  app.select(:ember)
+  while app.season.now() < runs_out - 1 { app.pass_minute() }
+  app
+}
+
+test "skipping stops in the minute that a window runs out, at its geyser" {
+  var app = about_to_run_out(1)
+  app.skip()
+  expect clock.time_of_day(app.season.now()) == "11:37" and app.selected is :abbot
+}
+
+test "if the geyser erupts just as its window runs out, skipping waits to see for how long" {
+  var app = about_to_run_out(0)
+
+  // Cauldron's eruption is the first to end, and Abbot's lasts for 12 minutes.
+  app.skip()
+  expect clock.time_of_day(app.season.now()) == "11:42" and app.selected is :cauldron
+  app.skip()
+  expect clock.time_of_day(app.season.now()) == "11:50" and app.selected is :abbot
+}
+
+test "a running clock isn't stopped by a window or an eruption" {
+  var app = about_to_run_out(1)
+  app.toggle_pause()
+  for _ in 0..60 { app.pass_minute() }
+  expect app.pace is :running and app.selected is :ember
 }
 
 test "an open window is defended, with a reason" {

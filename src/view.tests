@@ -66,6 +66,20 @@ test "the clock runs only after Space, and stops again" {
   expect game.screen().contains("Day 1 08:10")
 }
 
+test "n skips ahead until an eruption ends or a window runs out" {
+  var game = Game { app: App.new(3, 1), session: ui.Session.new((80, 24)) }
+  expect game.press("--<<<<<<<\r").contains("08:20–08:25")
+
+  // Cauldron's eruption ends a minute before Abbot's window runs out.
+  for (time, chosen) in [("08:25", "▸Cauldron"), ("08:26", "▸Abbot")] {
+    expect game.press("n").contains("skipping")
+    game.wait(100, 150ms)
+    expect game.screen().contains("Day 1 {time}  paused") and game.screen().contains(chosen)
+  }
+
+  expect game.screen().contains("✗ late")
+}
+
 test "the game waits while the terminal is too small" {
   var game = Game.new()
   _ = game.press(" ")
