@@ -28,5 +28,5 @@
 - If a geyser erupts in the very minute that its window runs out, `n` doesn't stop for that window, but goes on until an eruption ends.
 - The suggested draft goes by the geyser's average interval alone.
 - The survey can be changed until the season ends, and isn't scored if the player leaves early. A mark of the wrong kind is a wrong mark.
-- The rank goes by points per day.
+- The rank goes by points per day, and rises at 700, 1400, 2200 and 3200.
 - The clock waits while the terminal is too small, or the player is being asked whether to quit.
