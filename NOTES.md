@@ -8,7 +8,7 @@
 ## Rules that must always hold
 1. A geyser erupts when its chamber is full and boiling, and at no other time. A longer eruption leaves it longer to wait.
 2. Nothing that I post changes when a geyser erupts, or for how long.
-3. The underground connections stay the same all season, and only connected springs steal from each other.
+3. The underground connections stay the same all season, and only connected springs steal from each other. A robbed spring loses just the store that it shares, and never gains by the theft.
 4. Once my window has opened, it can't be moved, resized or taken down.
 5. A narrower correct window never scores less than a wider one.
 6. A window pays if the eruption starts inside it, only then, and only once.
@@ -19,7 +19,7 @@
 - An eruption lasts from 4 to 12 minutes, by how much steam was trapped. An interval runs from one start to the next.
 - A dot on the intervals page counts the compared spring's eruptions that started in that interval, from its first minute up to the next interval's. Where two dots fall in one cell, the later one shows.
 - The ground's supply of water, heat and steam changes every 45 minutes, by the seed alone.
-- A field has three connections, at least one of each kind. Each runs both ways, and no spring has two of one kind. A spring isn't robbed while it's erupting itself.
+- A field has three connections, at least one of each kind. Each runs both ways, and no spring has two of one kind. In each minute of an eruption, a connected spring loses 1.75% of a full store of what they share, which the thief doesn't gain. A spring isn't robbed while it's erupting itself.
 - A window is for the geyser's next eruption, and includes both of its end minutes. An eruption before it opens spoils it.
 - A changed window needs the same 20 minutes' notice as a new one. Changing one or taking it down costs nothing, and its visitors stay while their patience lasts.
 - Visitors arrive during the 45 minutes before a window opens, and each waits from 50 to 69 minutes. They all leave after an eruption.

@@ -4,6 +4,7 @@ import random
 import ./chamber { Chamber, Supply, eruption_cost, full }
 import ./plumbing { Link, Plumbing }
 import ./springs { Spring, spring_count }
+import ./surroundings { Surroundings }
 
 // How many minutes a chamber needs, on average, to make up for each minute of an eruption.
 type Recovery = Int where 10 <= it <= 20
@@ -40,6 +41,7 @@ pub fn Field.chamber(self, spring: Spring) -> Chamber { @chambers[Int(spring)] }
 // Returns the field as it is a minute later.
 pub fn Field.next(self) -> Field {
   claim result.now == @now + 1 and result.plumbing == @plumbing
+  claim result.seed == @seed and result.recoveries == @recoveries
 
   // Robbed or not, a resting geyser erupts just when it's full and boiling.
   claim every spring: Spring {
@@ -56,8 +58,21 @@ pub fn Field.next(self) -> Field {
     }
   }
 
+  // A resting spring loses just the stores that it shares with one that's erupting, and the same
+  // amount of each. An erupting one isn't robbed, and gets nothing of what it steals.
+  claim every spring: Spring {
+    result.chamber(spring) == @surroundings(spring).act_on(@chamber(spring))
+  }
+
   var chambers = @chambers
-  for at, spring in Spring.all { chambers[at] = @next_chamber(spring) }
+  for at, spring in Spring.all {
+    invariant every done: Spring {
+      Int(done) >= at or chambers[Int(done)] == @next_chamber(done)
+    }
+
+    chambers[at] = @next_chamber(spring)
+  }
+
   Field { ..self, chambers, now: @now + 1 }
 }
 
@@ -67,7 +82,23 @@ spec fn Field.is_left_alone(self, spring: Spring) -> Bool {
   }
 }
 
+spec fn Field.has_thief(self, spring: Spring, link: Link) -> Bool {
+  any other: Spring {
+    @plumbing.between(spring, other) == link and @chamber(other).is_erupting
+  }
+}
+
+spec fn Field.surroundings(self, spring: Spring) -> Surroundings {
+  Surroundings {
+    supply: @supply(spring),
+    loses_water: @has_thief(spring, :water),
+    loses_heat: @has_thief(spring, :heat),
+  }
+}
+
 fn Field.next_chamber(self, spring: Spring) -> Chamber {
+  claim result == @surroundings(spring).act_on(@chamber(spring))
+
   var chamber = @chamber(spring)
   if not chamber.is_erupting {
     if @is_robbed(spring, :water) { chamber.water = max(chamber.water - theft, 0) }
@@ -78,6 +109,8 @@ fn Field.next_chamber(self, spring: Spring) -> Chamber {
 }
 
 fn Field.is_robbed(self, spring: Spring, link: Link) -> Bool {
+  claim result == @has_thief(spring, link)
+
   Spring.all.any(other => @plumbing.between(spring, other) == link and @chamber(other).is_erupting)
 }
 

@@ -1,3 +1,5 @@
+import ./survey
+
 const day = 24 * 60
 
 // Returns a field of full, cool chambers in which Abbot is erupting, and is connected to Bellows.
@@ -29,6 +31,35 @@ test "a theft delays the spring that's robbed, and no other" {
   alone = abbot_erupting(none)
   expect minutes_until_it_erupts(robbed, :bellows) > minutes_until_it_erupts(alone, :bellows)
   expect minutes_until_it_erupts(robbed, :ember) == minutes_until_it_erupts(alone, :ember)
+}
+
+test "in a real field, a resting spring's stores fall just while a spring that shares them erupts" (
+  seed: u32,
+) {
+  var field = Field.new(seed), falls = 0
+  expect survey.findings(Plumbing.empty(), field.plumbing).size == 3
+  for _ in 0..day {
+    next = field.next()
+    for spring in Spring.all {
+      (before, after) = (field.chamber(spring), next.chamber(spring))
+      if before.is_erupting { continue }
+      shared = Spring.all
+        .filter(it => field.chamber(it).is_erupting)
+        .filter_map(it => field.plumbing.between(spring, it))
+      for (link, had, has) in [
+        (Link.water, before.water, after.water),
+        (Link.heat, before.heat, after.heat),
+      ] {
+        // A store that's nearly empty has too little to lose for that to show.
+        if had > 175 { expect (has < had) == shared.has(link) }
+        if has < had { falls += 1 }
+      }
+    }
+
+    field = next
+  }
+
+  expect falls > 0
 }
 
 test "no geyser goes quiet for half a day" (seed: u32) {
