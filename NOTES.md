@@ -6,7 +6,7 @@
 - **Can a window be changed before it opens?** The spec only forbids it afterward, so it can be moved, resized or taken down.
 
 ## Rules that must always hold
-1. A geyser erupts when its chamber is full and boiling, and at no other time. A longer eruption leaves it longer to wait.
+1. A geyser erupts when its chamber is full and boiling, and at no other time. Each minute of an eruption takes 7% of its water and heat, which it has to regain. So given the same supply afterward, a longer eruption leaves it longer to wait, and given the same thefts too, no shorter. In a real field those differ from wait to wait, which is meant to blur the rule: of two unequal eruptions at one geyser, the longer leaves the longer wait about 93 times in 100. One that's half as long again always does, unless the spring was robbed after the shorter.
 2. Nothing that I post changes when a geyser erupts, or for how long.
 3. The underground connections stay the same all season, and only connected springs steal from each other. A robbed spring loses just the store that it shares, and never gains by the theft.
 4. Once my window has opened, it can't be moved, resized or taken down.
@@ -18,7 +18,7 @@
 - The notebook has two days of records when the season opens, at 08:00 on day 1. A season lasts from 1 to 30 days, and the park never closes.
 - An eruption lasts from 4 to 12 minutes, by how much steam was trapped. An interval runs from one start to the next.
 - A dot on the intervals page counts the compared spring's eruptions that started in that interval, from its first minute up to the next interval's. Where two dots fall in one cell, the later one shows.
-- The ground's supply of water, heat and steam changes every 45 minutes, by the seed alone.
+- The ground's supply of water, heat and steam changes every 45 minutes, by the seed alone. Water and heat each stay within 15% of that spring's usual supply, rounded down.
 - A field has three connections, at least one of each kind. Each runs both ways, and no spring has two of one kind. In each minute of an eruption, a connected spring loses 1.75% of a full store of what they share, which the thief doesn't gain. A spring isn't robbed while it's erupting itself.
 - A window is for the geyser's next eruption, and includes both of its end minutes. An eruption before it opens spoils it.
 - A changed window needs the same 20 minutes' notice as a new one. Changing one or taking it down costs nothing, and its visitors stay while their patience lasts.

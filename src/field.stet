@@ -117,6 +117,10 @@ fn Field.is_robbed(self, spring: Spring, link: Link) -> Bool {
 // Water and heat each vary by up to 15% from spell to spell. Steam varies far more, which is why
 // some eruptions are long and others short.
 fn Field.supply(self, spring: Spring) -> Supply {
+  spec usual = @recoveries[Int(spring)]
+  claim 595 / usual <= result.water <= 805 / usual and 595 / usual <= result.heat <= 805 / usual
+  claim 0 < result.water <= 80 and 0 < result.heat <= 80
+
   var rng = random.stream(@seed, @now / spell_minutes * spring_count + Int(spring))
   recovery = @recoveries[Int(spring)]
   Supply {
