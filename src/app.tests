@@ -15,6 +15,15 @@ test "the draft can always be posted, however far back it's pushed" {
   expect app.season.stand(:abbot).window == Window { opens: app.season.now() + 20, width: :thirty }
 }
 
+test "the suggested draft lies around the average interval" (seed: u32, spring: Spring) {
+  var app = App.new(seed, 1)
+  app.select(spring)
+  starts = History.new(seed, app.season.now()).bursts(spring).map(burst => burst.start)
+  [first, .., last] = starts else panic("it has erupted twice")
+  opens = max(last + (last - first) / (starts.size - 1) - 10, app.season.now() + 20)
+  expect app.draft == Window { opens: (opens + 4) / 5 * 5, width: :twenty }
+}
+
 test "the draft is resized around its middle, and stops at the narrowest" {
   var app = App.new(1, 1)
   app.draft = Window { opens: 4000, width: :twenty }

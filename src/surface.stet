@@ -2,9 +2,17 @@
 import ./chamber { Store, full }
 
 // Returns how many of a gauge's steps are covered. It reaches the top only when the store is full.
-pub fn level(store: Store, steps: Size) -> Size { store * steps / full }
+pub fn level(store: Store, steps: Size) -> Size {
+  claim result <= steps and (steps == 0 or (result == steps) == (store == full))
 
-pub fn celsius(heat: Store) -> Int { 70 + level(heat, 30) }
+  store * steps / full
+}
+
+pub fn celsius(heat: Store) -> Int {
+  claim 70 <= result <= 100 and (result == 100) == (heat == full)
+
+  70 + level(heat, 30)
+}
 
 // A cell that's filled from the bottom, by eighths.
 const blocks = [" ", "▁", "▂", "▃", "▄", "▅", "▆", "▇", "█"]

@@ -1,6 +1,10 @@
 // A Session runs the view with no terminal.
+import ./helpers { next_start }
+import ./window { Window }
 
 const down = "\x1b[B"
+const up = "\x1b[A"
+const left = "\x1b[D"
 const right = "\x1b[C"
 
 type Game { app: App, session: ui.Session }
@@ -37,6 +41,42 @@ test "keys choose a geyser, shape a window, post it and take it down" {
   expect screen.lines().any(line => line.starts_with("▸Bellows") and line.count("█") == 2)
   expect game.press("x").contains("The sign at Bellows is blank.")
   expect game.app.season.stand(:bellows).window is none
+}
+
+test "each key moves or resizes the draft by its own amount" {
+  (key, minutes, width) = each(
+    (left, -5, 20),
+    (right, 5, 20),
+    (",", -1, 20),
+    (".", 1, 20),
+    ("<", -30, 20),
+    (">", 30, 20),
+    ("-", 5, 10),
+    ("+", -5, 30),
+    ("=", -5, 30),
+  )
+  var game = Game.new()
+  _ = game.press(">")
+  before = game.app.draft.opens
+  _ = game.press(key)
+  expect game.app.draft.opens == before + minutes and game.app.draft.width.minutes == width
+}
+
+test "the arrows go round the geysers, and bring back a posted window as the draft" {
+  var game = Game.new()
+  _ = game.press(">>-\r")
+  posted = game.app.draft
+  expect game.press(up).contains("Draft for Ember")
+  expect game.press(down).contains("Posted for Abbot") and game.app.draft == posted
+}
+
+test "the header shows the trust and the score" {
+  var game = Game { app: App.new(3, 1), session: ui.Session.new((80, 24)) }
+  expect game.screen().lines()[0].ends_with("Trust 60%  Score 0")
+  game.app.draft = Window { opens: next_start(game.app.season, :abbot), width: :five }
+  game.app.post()
+  while game.app.season.stand(:abbot).window is not none { game.app.pass_minute() }
+  expect game.screen().lines()[0].ends_with("Trust 64%  Score 130")
 }
 
 test "x takes down the chosen geyser's window, and no other" {
@@ -90,6 +130,12 @@ test "the game waits while the terminal is too small" {
   expect game.screen().contains("Day 1 08:00")
 }
 
+test "q quits while the terminal is too small" {
+  var game = Game.new((60, 20))
+  _ = game.press("q")
+  expect game.session.has_quit()
+}
+
 test "a digit or Tab turns to the intervals, and c compares with the next spring" {
   var game = Game.new()
   expect game.press(each("2", "\t")).contains("Meanwhile Bellows erupted")
@@ -111,6 +157,18 @@ test "the survey shows the real connections once the season is over" {
   screen = game.screen()
   expect screen.contains("What was really down there")
   expect screen.count("water    nothing") + screen.count("heat     nothing") == 3
+}
+
+test "the survey's result says of each pair what was there, what was marked and what that earned" {
+  var game = Game { app: App.new(3, 1), session: ui.Session.new((80, 24)) }
+  _ = game.press("mmccm")
+  while not game.app.season.is_over() { game.app.pass_minute() }
+  expect game.screen().contains("A–B   nothing  heat      -100")
+  expect game.screen().contains("A–D   water    water      200")
+  expect game.screen().contains("B–C   heat     nothing      0")
+  expect game.screen().contains("     │        ●━━━━━━━━●        │        │ ")
+  expect game.screen().contains("     ●≈≈≈≈≈≈≈≈≈≈≈≈≈≈≈≈≈≈≈≈≈≈≈≈≈≈●        │")
+  expect game.screen().contains("     │        ●≈≈≈≈≈≈≈≈≈≈≈≈≈≈≈≈≈≈≈≈≈≈≈≈≈≈●")
 }
 
 test "the report adds up the windows and the survey, and q then quits at once" {
