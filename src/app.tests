@@ -134,3 +134,11 @@ test "a spring is never compared with itself" (choices: List<Spring?>) {
     expect app.compared != app.selected
   }
 }
+
+test "an eruption with no window is announced by name, as it starts" {
+  var app = App.new(3, 1)
+  spring = each(Spring.all)
+  start = next_start(app.season, spring)
+  while app.season.now() < start { app.pass_minute() }
+  expect app.news == News { text: "{spring.title} erupts, with no window posted." }
+}

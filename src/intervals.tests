@@ -151,3 +151,25 @@ test "the axis, the draft and the wait so far are on the same scale as the dots"
   expect lines[10].starts_with("        └───────┴1h─────┴2h────┴3h─────┴4h────┴5h─────┴6h─  ")
   expect lines[11] == " Meanwhile Bellows erupted: ○ never  ◐ once  ● more  ━ wait so far  ░ draft"
 }
+
+test "on a larger screen, each dot is still beside its duration and above its interval" {
+  app = App.new(3, 1)
+  bursts = History.new(3, app.season.now()).bursts(:abbot)
+  var frame = Frame.new((130, 30))
+  draw(edit frame, app)
+  lines = frame.text().lines()
+
+  // There are three rows for each minute of eruption, and a column is 4 minutes.
+  for duration in 4..=12 {
+    var expected = Set<Int>()
+    for at in 1..bursts.size {
+      (burst, next) = (bursts[at - 1], bursts[at])
+      if burst.end - burst.start == duration { expected.add(9 + (next.start - burst.start) / 4) }
+    }
+
+    line = lines[3 * (13 - duration)]
+    expect line.contains(" {duration} min │") and Set.of(dot_columns(line)) == expected
+  }
+
+  expect lines[28].starts_with("        └───────────────┴1h────────────┴2h")
+}

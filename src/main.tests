@@ -2,6 +2,7 @@
 import sockets { FakeSignals }
 import system { FakeEnv, FakeLog, FakeStdin, FakeStdout }
 import unix { FakeTerminal }
+import ./clock
 
 with Env = FakeEnv.new(),
   Log = FakeLog.new(),
@@ -45,6 +46,21 @@ test "a season that's left to run ends by itself, and says how it went" {
   expect Stdout.out.contains(
     "0 points. Your rank: Summer volunteer. To play this field again, use --seed 7."
   )
+}
+
+test "--seed chooses the field" {
+  run_as_written()
+  seed = each(3, 7)
+  Env.arguments = ["--seed", "{seed}"]
+  Stdin.after(1s, "qy")
+  expect main() == 0 and Stdout.out.contains(clock.span(App.new(u32(seed), 2).draft))
+}
+
+expect Options { seed: none }.days == 2
+
+test "a season of more than 30 days is refused" {
+  Env.arguments = ["--days", "31"]
+  expect main() == 2
 }
 
 test "a season of no days is refused" {

@@ -35,4 +35,24 @@ test "visitors wait on the boardwalk, and cheer under the plume" {
   season.pass_minute()
   expect picture(season)[10].trim() == "YYYYYYYY 30"
   expect picture(season)[3].contains("██") and picture(season)[11].contains("{spring.title} 100°")
+
+  while season.field.chamber(spring).is_erupting { season.pass_minute() }
+  expect picture(season)[10].is_blank()
+}
+
+test "each geyser shows its own pool and temperature, and a plume just while it erupts" (
+  seed: u32,
+  minutes_played: u8,
+) {
+  var season = Season.new(seed, 1)
+  for _ in 0..minutes_played { season.pass_minute() }
+  lines = picture(season)
+  bars = " ▁▂▃▄▅▆▇█".char_list()
+  for at, chamber in season.field.chambers {
+    cells = lines.map(line => line.pad_end(80).char_list()[8 + 16 * at])
+    expect cells[8..10].sum(cell => bars.find(cell) else panic("not a bar"))
+      == chamber.water * 16 / 10_000
+    expect lines[11].contains(" {Spring.all[at].title} {70 + chamber.heat * 30 / 10_000}°")
+    expect (cells[6] == '█') == chamber.is_erupting
+  }
 }
