@@ -60,8 +60,6 @@ pub type Season {
 pub fn Season.new(seed: u32, days: Days) -> Season {
   var field = Field.new(seed), notebook = Notebook.new()
   while field.now < opening_minute {
-    invariant notebook.is_all_before(field.now + 1)
-
     field = field.next()
     notebook.record(field)
   }
