@@ -35,23 +35,42 @@ A window has to be posted at least 20 minutes before it opens. If the eruption s
 When the season ends, each right mark on your survey earns 200, and each wrong one costs 100.
 
 ## What's proved
-- A resting geyser erupts just when its chamber is full and boiling. Each minute of an eruption spends water and heat, and a chamber regains no more than the ground supplies.
-- Each minute's field is worked out from the last minute's alone. Posting a window, taking one down or marking the survey doesn't touch it.
-- The connections never change during a season, and a spring isn't robbed unless one that it's connected to is erupting.
+The proofs cover the rules of the game, and stop short of the screen and the keys.
+
+**Underground**
+- A resting geyser erupts just when its chamber is full and boiling. An eruption lasts from 4 to 12 minutes, and each takes 7% of the water and of the heat. A chamber regains no more than the ground supplies, which is within 15% of that spring's usual supply, rounded down.
+- Given the same supply afterward and no thefts, a longer eruption leaves a longer wait. Given the same supply and the same thefts, it leaves no shorter a wait. How waits compare when those differ, as they do in play, is only tested.
+- A resting spring is robbed just while one that it's connected to is erupting. It loses only the store that they share, by a fixed amount each minute. It never gains by a theft or is set off by one, and the thief gains nothing either.
+- Each minute's field is worked out from the last minute's alone, and keeps its connections. Posting a window, taking one down or marking the survey doesn't touch it.
+
+**Windows**
 - A window that has opened stays as it is until the geyser erupts or the window runs out. Until it opens it can be taken down, or replaced by any that gives enough notice and opens within the season.
-- A window pays just when the eruption starts inside it, and only once.
+- Posting a window or taking one down leaves the other geysers' windows alone, and costs no points, trust or visitors.
+- A window pays just when the eruption starts inside it, and only once. It pays its prize and its tips, and until the season ends the score is just the sum of those.
 - A narrower correct window scores at least as much as a wider one, whatever crowds they drew.
+- A mark changes only its own pair on the survey, and is accepted just until the season ends.
+
+**The notebook and the visitors**
+- In each minute of the season, the notebook logs just the springs that are erupting. It never splits an eruption in two, or changes an earlier minute. Recording a minute adds the true gauges to the traces, and an interval runs from one start to the next. That the two days before the season are all recorded is only tested.
+- When a minute passes for a crowd, just those whose patience has run out leave. Newcomers come only in the 45 minutes before a window opens, with 50 to 69 minutes of patience. An eruption takes the whole crowd. How many come, and that every crowd is given every minute, are only tested.
+- The rule for trust adds 4 or takes 8, within 20% and 100%. That it's applied once to each window is only tested.
+- A thermometer reads 100° just when its chamber is boiling.
 
 ## What's only tested
-- That a longer eruption is followed by a longer wait, how much a theft takes, and that no geyser goes quiet.
-- The notebook, the crowds, trust, the survey's score and the total.
-- The screen and the keys.
+- Waits in real fields. Each is as long as it takes to make up for the eruption and the thefts. An eruption that's half as long again as another leaves a longer wait, unless the spring was robbed after the other. In 40 opening notebooks, the longer of two eruptions leaves the longer wait 93 times in 100. No geyser goes quiet.
+- That a field has three connections, with at least one of each kind.
+- Trust and the final score, with the survey. src/model.tests compares whole seasons with a plain model of the rules, minute by minute.
+- What the screen says. The log, the dots, the traces, the pools and the board's eruptions are compared with what the field really did. The board's windows, the news, the report and the rank are tested by examples.
+- The keys, including where `n` stops, and that no key changes the field or a window that has opened.
 - That reading the evidence pays. Three simple wardens play whole seasons in src/balance.tests.
+
+Indexes, arithmetic and the ranges of numbers are checked at run time wherever the compiler can't show that they're safe. The game isn't proved free of panics.
 
 ## The code
 | Files in src/ | What they have |
 |-|-|
 | springs, chamber, plumbing, field | What happens underground, which knows nothing of the player |
+| surroundings, waits | Proofs about thefts and waits, which aren't part of the built game |
 | window, crowd, stand, survey, notebook, season | The rules of the game |
 | app, view, main | The interface's state, its keys, and starting it |
 | scene, intervals, traces, section, guide, board, report | One part of the screen each |
