@@ -79,6 +79,20 @@ test "the header shows the trust and the score" {
   expect game.screen().lines()[0].ends_with("Trust 64%  Score 130")
 }
 
+test "holding Enter while the clock runs draws no more visitors than trust allows" {
+  var game = Game { app: App.new(3, 1), session: ui.Session.new((80, 24)) }
+  _ = game.press("--<<<<<<< ")
+
+  // The draft keeps 20 minutes ahead of the clock, so each Enter puts the window off by a minute.
+  for _ in 0..45 {
+    _ = game.press("\r")
+    game.wait(1, 300ms)
+  }
+
+  expect game.screen().contains("Day 1 08:45") and game.screen().contains("Trust 60%")
+  expect game.app.season.stand(:abbot).crowd.size() == 30
+}
+
 test "x takes down the chosen geyser's window, and no other" {
   var game = Game.new()
   _ = game.press("\r{down}".repeat(5))
