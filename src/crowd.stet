@@ -29,11 +29,12 @@ pub fn Crowd.pass_minute(edit self, now: Size, posted: Window?, trust: Trust) {
   // Each newcomer will wait from 50 to 69 minutes.
   claim every at in staying.size..@departures.size { 50 <= @departures[at] - now <= 69 }
 
-  // They come only in the 45 minutes before a window opens, and only while there's room.
+  // They come only in the 45 minutes before a window opens. Whatever was on the sign before, they
+  // never take the crowd past the share of a full one that trusts the warden.
   claim if @departures.size > staying.size {
     posted is some(window)
       and 1 <= window.opens - now <= 45
-      and @departures.size <= window.width.draw
+      and 100 * @departures.size <= trust * window.width.draw
   }
 
   @departures.retain(departure => departure > now)
