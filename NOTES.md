@@ -24,6 +24,7 @@
 - A changed window needs the same 20 minutes' notice as a new one. Changing one or taking it down costs nothing, and its visitors stay while their patience lasts.
 - Visitors arrive during the 45 minutes before a window opens, and each waits from 50 to 69 minutes. They all leave after an eruption.
 - Trust is the share of a full crowd that comes. It starts at 60%, gains 4 for a correct window and loses 8 for a wrong one, and stays between 20% and 100%. A wrong window costs no points.
+- Nobody joins a crowd that already has its window's share, even if it gathered for an earlier window or when trust was higher.
 - A window has to open before the season ends. One that's still undecided then counts for nothing.
 - If a geyser erupts in the very minute that its window runs out, `n` doesn't stop for that window, but goes on until an eruption ends.
 - The suggested draft goes by the geyser's average interval alone.

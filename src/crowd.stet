@@ -39,16 +39,16 @@ pub fn Crowd.pass_minute(edit self, now: Size, posted: Window?, trust: Trust) {
 
   @departures.retain(departure => departure > now)
   window = posted else return
-  for _ in 0..min(arrivals(window, now, trust), window.width.draw - @size()) {
+  believers = window.width.draw * trust / 100
+  for _ in 0..min(arrivals(window, now, believers), believers - @size()) {
     // Stepping by 7 mixes patient visitors with impatient ones.
     @departures.push(now + least_patience + @size() * 7 % patience_spread)
   }
 }
 
 // Spreads a window's visitors evenly over the time before it opens.
-fn arrivals(window: Window, now: Size, trust: Trust) -> Int {
+fn arrivals(window: Window, now: Size, total: Size) -> Int {
   minute = now - (window.opens - gathering_minutes)
   if not 0 <= minute < gathering_minutes { return 0 }
-  total = window.width.draw * trust / 100
   total * (minute + 1) / gathering_minutes - total * minute / gathering_minutes
 }

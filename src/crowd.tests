@@ -38,11 +38,12 @@ test "with full notice, the share of a crowd that comes is the trust" (width: Wi
   expect crowd_at(99, width, trust) == [50, 40, 25, 15, 10, 6][Int(width)] * trust / 100
 }
 
-test "putting a window off again and again doesn't pile up a crowd" {
+test "putting a window off again and again doesn't pile up a crowd" (trust: Trust) {
   var crowd = Crowd.new()
+  lead = each(1..=45)
   for now in 0..500 {
-    crowd.pass_minute(now, Window { opens: now + 20, width: :five }, 100)
-    expect crowd.size() <= 50
+    crowd.pass_minute(now, Window { opens: now + lead, width: :five }, trust)
+    expect crowd.size() <= trust / 2
   }
 }
 
