@@ -52,7 +52,8 @@ The proofs cover the rules of the game, and stop short of the screen and the key
 
 **The notebook and the visitors**
 - In each minute of the season, the notebook logs just the springs that are erupting. It never splits an eruption in two, or changes an earlier minute. Recording a minute adds the true gauges to the traces, and an interval runs from one start to the next. That the two days before the season are all recorded is only tested.
-- When a minute passes for a crowd, just those whose patience has run out leave. Newcomers come only in the 45 minutes before a window opens, with 50 to 69 minutes of patience. An eruption takes the whole crowd. How many come, and that every crowd is given every minute, are only tested.
+- In each minute of the season, at each geyser, just those visitors leave whose patience has run out, unless an eruption starts, which takes them all. Newcomers come only in the 45 minutes before a window opens, with 50 to 69 minutes of patience.
+- Newcomers never take a crowd past the share that trust allows, however its window has been changed. That they do come, and that each stand is given the season's trust, are only tested.
 - The rule for trust adds 4 or takes 8, within 20% and 100%. That it's applied once to each window is only tested.
 - A thermometer reads 100° just when its chamber is boiling.
 

@@ -22,20 +22,8 @@ pub fn Crowd.size(self) -> Size { @departures.size }
 
 // Lets those who have waited too long wander off, and brings in those whom the window draws.
 pub fn Crowd.pass_minute(edit self, now: Size, posted: Window?, trust: Trust) {
-  // Visitors leave when their patience runs out and not before, whatever is on the sign.
-  spec staying = (old @departures).filter(departure => departure > now)
-  claim @departures.size >= staying.size and @departures[..staying.size] == staying
-
-  // Each newcomer will wait from 50 to 69 minutes.
-  claim every at in staying.size..@departures.size { 50 <= @departures[at] - now <= 69 }
-
-  // They come only in the 45 minutes before a window opens. Whatever was on the sign before, they
-  // never take the crowd past the share of a full one that trusts the warden.
-  claim if @departures.size > staying.size {
-    posted is some(window)
-      and 1 <= window.opens - now <= 45
-      and 100 * @departures.size <= trust * window.width.draw
-  }
+  claim (old self).may_become(self, now, posted)
+  claim (old self).keeps_to_trust(self, now, posted, trust)
 
   @departures.retain(departure => departure > now)
   window = posted else return
@@ -43,6 +31,37 @@ pub fn Crowd.pass_minute(edit self, now: Size, posted: Window?, trust: Trust) {
   for _ in 0..min(arrivals(window, now, believers), believers - @size()) {
     // Stepping by 7 mixes patient visitors with impatient ones.
     @departures.push(now + least_patience + @size() * 7 % patience_spread)
+  }
+}
+
+spec fn Crowd.staying(self, now: Int) -> List<Int> {
+  @departures.filter(departure => departure > now)
+}
+
+// What a minute may do to a crowd. Visitors leave when their patience runs out and not before,
+// whatever is on the sign. Newcomers will wait from 50 to 69 minutes, and come only in the 45
+// minutes before a window opens.
+pub spec fn Crowd.may_become(self, after: Crowd, now: Int, posted: Window?) -> Bool {
+  staying = @staying(now)
+  after.departures.size >= staying.size
+    and after.departures[..staying.size] == staying
+    and (every at in staying.size..after.departures.size { 50 <= after.departures[at] - now <= 69 })
+    and if after.departures.size > staying.size {
+      posted is some(window) and 1 <= window.opens - now <= 45
+    }
+}
+
+// Whatever was on the sign before, newcomers never take a crowd past the share of a full one that
+// trusts the warden.
+pub spec fn Crowd.keeps_to_trust(
+  self,
+  after: Crowd,
+  now: Int,
+  posted: Window?,
+  trust: Int,
+) -> Bool {
+  if after.departures.size > @staying(now).size {
+    posted is some(window) and 100 * after.departures.size <= trust * window.width.draw
   }
 }
 

@@ -4,7 +4,7 @@ import ./field { Field }
 import ./notebook { Notebook }
 import ./plumbing { Link, Plumbing }
 import ./springs { Spring }
-import ./stand { Stand, follows }
+import ./stand { Stand, follows, visitors_follow }
 import ./survey
 import ./window { Verdict, Window }
 
@@ -147,13 +147,11 @@ pub fn Season.pass_minute(edit self) {
   // The next field is worked out from this one alone, so no window or visitor has a say in it.
   claim identical(@field, (old @field).next())
 
+  // Every stand has its minute, and is told of just the eruptions that start in it.
   claim every spring: Spring {
-    follows(
-      (old self).stand(spring),
-      @stand(spring),
-      @field.now,
-      @field.chamber(spring).is_erupting and not (old @field).chamber(spring).is_erupting,
-    )
+    starts = @field.chamber(spring).is_erupting and not (old @field).chamber(spring).is_erupting
+    follows((old self).stand(spring), @stand(spring), @field.now, starts)
+      and visitors_follow((old self).stand(spring), @stand(spring), @field.now, starts)
   }
 
   // The notebook logs this minute just for the springs that are erupting, and keeps the rest.

@@ -90,6 +90,21 @@ test "the crowd that comes goes by the trust at the time" {
   expect season.stand(:abbot).crowd.size() == visitors
 }
 
+test "visitors wait out their patience after a window runs out or is taken down" {
+  // Abbot doesn't erupt until 11:38. Its 30 visitors come between 08:05 and 08:50.
+  var season = Season.new(3, 1)
+  opens = season.now() + 50
+  season.post(:abbot, Window { opens, width: :five })
+  season.run_until(opens - 1)
+  if each(true, false) { season.withdraw(:abbot) }
+  sizes = [0, 20, 40, 70].map(minutes => {
+    season.run_until(opens + minutes)
+    season.stand(:abbot).crowd.size()
+  })
+
+  expect sizes == [30, 25, 13, 0]
+}
+
 type Move = post(Spring, u8, Width) | withdraw(Spring) | wait(u8)
 
 test "the geysers do the same whatever is posted" (seed: u32, moves: List<Move>) {

@@ -69,8 +69,9 @@ pub fn Stand.pass_minute(edit self, now: Size, eruption_starts: Bool, trust: Tru
     @outcomes == old @outcomes
   }
 
-  // An eruption's audience is all who were waiting, and none of them stays for the next.
-  claim if eruption_starts { @audience == (old @crowd).size() and @crowd.size() == 0 }
+  // Its visitors come and go as they should, with a window on the sign or without.
+  claim visitors_follow(old self, self, now, eruption_starts)
+  claim eruption_starts or (old @crowd).keeps_to_trust(@crowd, now, @window, trust)
 
   verdict = @settle(now, eruption_starts)
   if eruption_starts { @audience = replace(edit @crowd, Crowd.new()).size() }
@@ -99,4 +100,14 @@ pub spec fn follows(before: Stand, after: Stand, now: Int, eruption_starts: Bool
   pay = if is_correct { points(posted.width, before.crowd.size()) } else { 0 }
   after.points == before.points + pay
     and if is_decided { after.window is none } else { after.window == some(posted) }
+}
+
+// What a minute may do to a stand's visitors. An eruption takes them all, and otherwise they stay
+// for just as long as their patience lasts.
+pub spec fn visitors_follow(before: Stand, after: Stand, now: Int, eruption_starts: Bool) -> Bool {
+  if eruption_starts {
+    after.audience == before.crowd.size() and after.crowd.size() == 0
+  } else {
+    after.audience == before.audience and before.crowd.may_become(after.crowd, now, after.window)
+  }
 }
