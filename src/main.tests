@@ -56,6 +56,30 @@ test "--seed chooses the field" {
   expect main() == 0 and Stdout.out.contains(clock.span(App.new(u32(seed), 2).draft))
 }
 
+test "the seed that's printed at the end is that of the field that was played" {
+  run_as_written()
+  Stdin.after(1s, "2")
+  Stdin.after(2s, "qy")
+  expect main() == 0
+  (_, some(rest)) = Stdout.out.cut_bytes("use --seed ") else panic("it printed no seed")
+  seed = rest.cut('.').0.to_int() else panic("the seed isn't a number")
+  notebook = App.new(u32(seed), 2).season.notebook
+  for eruption in notebook.eruptions(:abbot).last_items(5) {
+    expect Stdout.out.contains(clock.time_of_day(eruption.start))
+  }
+}
+
+test "--days sets the season's length" {
+  run_as_written()
+
+  // A day takes a little over seven minutes.
+  (wait, summary) = each((14m, "You left early"), (15m, "The season is over"))
+  Env.arguments = ["--seed", "7", "--days", "2"]
+  Stdin.after(1s, "? ")
+  Stdin.after(wait, "qy")
+  expect main() == 0 and Stdout.out.contains(summary)
+}
+
 expect Options { seed: none }.days == 2
 
 test "a season of more than 30 days is refused" {

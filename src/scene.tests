@@ -16,6 +16,13 @@ test "the steam thickens with heat, and with trapped steam" {
   expect steam_cells(2000, 0) < steam_cells(9500, 0) < steam_cells(9500, 8000)
 }
 
+// Returns the steam in one geyser's part of a row, without the landscape.
+fn steam_near(line: Str, middle: Int) -> List<Char> {
+  line.pad_end(80)
+    .char_list()[middle - 8..middle + 8]
+    .map(it => if it is '░' | '▒' { it } else { ' ' })
+}
+
 test "a pool shows its level" {
   var frame = Frame.new((12, 2))
   draw_pool(edit frame, 6, 0, Chamber { water: 7500, heat: 0 })
@@ -54,5 +61,20 @@ test "each geyser shows its own pool and temperature, and a plume just while it 
       == chamber.water * 16 / 10_000
     expect lines[11].contains(" {Spring.all[at].title} {70 + chamber.heat * 30 / 10_000}°")
     expect (cells[6] == '█') == chamber.is_erupting
+  }
+}
+
+test "the steam over each geyser is its own chamber's" (seed: u32, minutes_played: u8) {
+  var season = Season.new(seed, 1)
+  for _ in 0..minutes_played { season.pass_minute() }
+  lines = picture(season)
+  for at, chamber in season.field.chambers {
+    if chamber.is_erupting { continue }
+    middle = 8 + 16 * at
+    var alone = Frame.new((80, 12)), rng = random.stream(season.now(), at)
+    draw_steam(edit alone, Sky { rows: 8, now: 0 }, middle, chamber, edit rng)
+    for row in 0..8 {
+      expect steam_near(lines[row], middle) == steam_near(alone.text().lines()[row], middle)
+    }
   }
 }

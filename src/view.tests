@@ -150,6 +150,21 @@ test "q quits while the terminal is too small" {
   expect game.session.has_quit()
 }
 
+test "each page has its own key, and Tab goes round them in order" {
+  pages = [
+    ("2", "eruption length, and the interval"),
+    ("3", "the last six hours"),
+    ("4", "What you think is down there"),
+    ("?", "A geyser erupts when"),
+    ("1", "▟█"),
+  ]
+  var game = Game.new()
+  uses_tab = each(true, false)
+  for (key, words) in pages {
+    expect game.press(if uses_tab { "\t" } else { key }).contains(words)
+  }
+}
+
 test "a digit or Tab turns to the intervals, and c compares with the next spring" {
   var game = Game.new()
   expect game.press(each("2", "\t")).contains("Meanwhile Bellows erupted")
