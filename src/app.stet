@@ -49,12 +49,8 @@ fn earliest_opening(season: Season) -> Size { season.now() + notice_minutes }
 // Suggests the average interval. That ignores the last eruption's length and the neighbors, which
 // are for the player to allow for.
 fn suggestion(season: Season, spring: Spring) -> Window {
-  var opens = earliest_opening(season)
-  if season.notebook.eruptions(spring).last() is some(last)
-      and season.notebook.mean_interval(spring) is some(mean) {
-    opens = max(opens, last.start + mean - 10)
-  }
-
+  mean = season.notebook.mean_interval(spring) else panic("the notebook opens with intervals")
+  opens = max(earliest_opening(season), season.latest_eruption(spring).start + mean - 10)
   Window { opens: opens.round_up(step_minutes), width: :twenty }
 }
 
@@ -135,7 +131,7 @@ pub fn App.pass_minute(edit self) {
 fn App.announce(edit self, spring: Spring) {
   now = @season.now()
   outcome = @season.stand(spring).outcomes.last()
-  eruption = @season.notebook.eruptions(spring).last() else return
+  eruption = @season.latest_eruption(spring)
   if outcome is some(decided) and decided.at == now {
     @news = outcome_news(spring, decided)
     if decided.verdict is :late and not eruption.covers(now) { @stop_skipping_at(spring) }

@@ -20,8 +20,9 @@ fn Axes.row(self, duration: Int) -> Int { (longest_eruption - duration + 1) * @r
 
 pub fn draw(edit frame: Frame, app: App) {
   cycles = app.season.notebook.cycles(app.selected)
-  latest = app.season.notebook.eruptions(app.selected).last() else return
-  longest = cycles.map(cycle => cycle.interval).max() else return
+  latest = app.season.latest_eruption(app.selected)
+  longest =
+    cycles.map(cycle => cycle.interval).max() else panic("the notebook opens with intervals")
   columns = frame.columns - label_columns - log_columns
   axes = Axes {
     columns,

@@ -1,7 +1,7 @@
 // One game: the field, the notebook that watches it and the warden's windows.
 import ./crowd { Trust }
 import ./field { Field }
-import ./notebook { Notebook }
+import ./notebook { Eruption, Notebook }
 import ./plumbing { Link, Plumbing }
 import ./springs { Spring }
 import ./stand { Stand, follows, visitors_follow }
@@ -73,6 +73,10 @@ pub fn Season.now(self) -> Size { @field.now }
 pub fn Season.is_over(self) -> Bool { @now() >= @last_minute }
 
 pub fn Season.stand(self, spring: Spring) -> read Stand { @stands[Int(spring)] }
+
+pub fn Season.latest_eruption(self, spring: Spring) -> Eruption {
+  @notebook.eruptions(spring).last() else panic("every geyser erupts before the season opens")
+}
 
 // The survey counts only at the end, since the score would otherwise give its answers away.
 pub fn Season.points(self) -> Int {

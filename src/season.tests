@@ -12,6 +12,11 @@ fn season_with_time_to_spare() -> (Season, Spring, Size) {
   (season, spring, next_start(season, spring))
 }
 
+test "the notebook opens with several intervals for every geyser" (seed: u32) {
+  notebook = Season.new(seed, 1).notebook
+  expect Spring.all.all(spring => notebook.cycles(spring).size >= 3)
+}
+
 test "a window can be changed until the minute that it opens" {
   var season = Season.new(1, 1)
   (_, spring, start) = season_with_time_to_spare()
