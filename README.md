@@ -58,10 +58,10 @@ The proofs cover the rules of the game, and stop short of the screen and the key
 - A thermometer reads 100° just when its chamber is boiling.
 
 ## What's only tested
-- Waits in real fields. Each is as long as it takes to make up for the eruption and the thefts. An eruption that's half as long again as another leaves a longer wait, unless the spring was robbed after the other. In 40 opening notebooks, the longer of two eruptions leaves the longer wait 93 times in 100. No geyser goes quiet.
+- Waits in real fields. Each is as long as it takes to make up for the eruption and the thefts. An eruption that's half as long again as another leaves a longer wait, unless the spring was robbed after the other. In 40 opening notebooks, the longer of two eruptions leaves the longer wait 93 times in 100. No geyser goes quiet. That more trapped steam makes a longer eruption is tested by examples.
 - That a field has three connections, with at least one of each kind.
 - Trust and the final score, with the survey. src/model.tests compares whole seasons with a plain model of the rules, minute by minute.
-- What the screen says. The log, the dots, the traces, the pools and the board's eruptions are compared with what the field really did. The board's windows, the news, the report and the rank are tested by examples.
+- What the screen says. The log, the dots, the traces, the pools, the steam and the board's eruptions are compared with what the field really did. The board's windows, the news, the report and the rank are tested by examples.
 - The keys, including where `n` stops, and that no key changes the field or a window that has opened.
 - That reading the evidence pays. Three simple wardens play whole seasons in src/balance.tests.
 

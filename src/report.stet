@@ -6,7 +6,7 @@ import ./stand { Stand }
 import ./styles
 import ./survey
 
-// The simple wardens in balance.tests make about 550, 950 and 2300 a day.
+// The simple wardens in balance.tests make about 550, 950 and 2100 a day.
 table rank(points_per_day: Int) -> Str {
   ..=699      => "Summer volunteer"
   700..=1399  => "Trail guide"
