@@ -3,7 +3,7 @@
 ## Open questions about the spec
 - **Does a narrower window have to beat a wider one even when the wider one drew a better crowd?** I took "always" at its word: it does, at any geyser, at any time and with any crowds. So tips are capped for each width.
 - **Is discovering the connections scored?** The spec only says that the player discovers them. Here the player marks them on a survey, which is scored when the season ends.
-- **Can a window be changed before it opens?** The spec only forbids it afterward, so it can be moved, resized or taken down. That lets a player take down a doomed window at the last minute and keep their trust, or gather a crowd for a narrow window and then widen it, for up to 10 more in tips. The alternative is for a change to cost trust or visitors.
+- **Can a window be changed before it opens?** The spec only forbids it afterward, so it can be moved, resized or taken down. That lets a player take down a doomed window at the last minute and keep their trust, or gather a crowd for a narrow window and then widen it, which at 60% trust can earn 10 more in tips. The alternative is for a change to cost trust or visitors.
 - **Should the intervals page show dots that share a cell?** The later one shows. At 80 columns that hides about 18% of the dots when the season opens, and 74% after 30 days. Two in five of those are under a dot of another kind. The alternatives are a symbol for a mixed cell, or plotting only recent intervals.
 - **Should `n` and the news report everything that happens in one minute?** `n` stops once, at the westernmost geyser, and the news tells of the easternmost. If a geyser erupts in the very minute that its window runs out, `n` doesn't stop for that window, but goes on until an eruption ends. The board shows every result. The alternative is to stop for each in turn.
 - **How far ahead can a window be?** Any time in the season. Its times are shown without the day, so tomorrow's looks like today's. The alternatives are to show the day, or to set a limit.
