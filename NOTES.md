@@ -1,21 +1,18 @@
 # Notes
 
 ## Open questions about the spec
-- **Does a narrower window have to beat a wider one even when the wider one drew a better crowd?** I took "always" at its word: it does, at any geyser, at any time and with any crowds. So tips are capped for each width.
-- **Is discovering the connections scored?** The spec only says that the player discovers them. Here the player marks them on a survey, which is scored when the season ends.
-- **Can a window be changed before it opens?** The spec only forbids it afterward, so it can be moved, resized or taken down. That lets a player take down a doomed window at the last minute and keep their trust, or gather a crowd for a narrow window and then widen it, which at 60% trust can earn 10 more in tips. The alternative is for a change to cost trust or visitors.
 - **Should the intervals page show dots that share a cell?** The later one shows. At 80 columns that hides about 18% of the dots when the season opens, and 74% after 30 days. Two in five of those are under a dot of another kind. The alternatives are a symbol for a mixed cell, or plotting only recent intervals.
 - **Should `n` and the news report everything that happens in one minute?** `n` stops once, at the westernmost geyser, and the news tells of the easternmost. If a geyser erupts in the very minute that its window runs out, `n` doesn't stop for that window, but goes on until an eruption ends. The board shows every result. The alternative is to stop for each in turn.
-- **How far ahead can a window be?** Any time in the season. Its times are shown without the day, so tomorrow's looks like today's. The alternatives are to show the day, or to set a limit.
 
 ## Rules that must always hold
 1. A geyser erupts when its chamber is full and boiling, and at no other time. Each minute of an eruption takes 7% of its water and heat, which it has to regain. So given the same supply afterward, a longer eruption leaves it longer to wait, and given the same thefts too, no shorter. In a real field those differ from wait to wait, which is meant to blur the rule: of two unequal eruptions at one geyser, the longer leaves the longer wait about 93 times in 100. One that's half as long again always does, unless the spring was robbed after the shorter.
 2. Nothing that I post changes when a geyser erupts, or for how long.
 3. The underground connections stay the same all season, and only connected springs steal from each other. A robbed spring loses just the store that it shares, and never gains by the theft.
 4. Once my window has opened, it can't be moved, resized or taken down.
-5. A narrower correct window never scores less than a wider one.
+5. A narrower correct window never scores less than a wider one, at any geyser and whatever crowds they drew.
 6. A window pays if the eruption starts inside it, only then, and only once.
 7. The notebook shows what really happened.
+8. My score and trust from windows depend only on which I posted and in which minutes, and not on how I moved the clock.
 
 ## Other rules
 - The notebook has two days of records when the season opens, at 08:00 on day 1. A season lasts from 1 to 30 days, and the park never closes.
@@ -25,12 +22,13 @@
 - The ground's supply of water, heat and steam changes every 45 minutes, by the seed alone. Water and heat each stay within 15% of that spring's usual supply, rounded down.
 - A field has three connections, at least one of each kind. Each runs both ways, and no spring has two of one kind. In each minute of an eruption, a connected spring loses 1.75% of a full store of what they share, which the thief doesn't gain. A spring isn't robbed while it's erupting itself.
 - A window is for the geyser's next eruption, and includes both of its end minutes. An eruption before it opens spoils it.
-- A changed window needs the same 20 minutes' notice as a new one. Changing one or taking it down costs nothing, and its visitors stay while their patience lasts.
+- A window needs 20 minutes' notice, whether it's new or changed. Until it opens, changing it or taking it down costs nothing, and its visitors stay while their patience lasts.
 - Visitors arrive during the 45 minutes before a window opens, and each waits from 50 to 69 minutes. Those who see an eruption start leave when it's over. Any who come during it, for the next window, stay.
 - Trust is the share of a full crowd that comes. It starts at 60%, gains 4 for a correct window and loses 8 for a wrong one, and stays between 20% and 100%. A wrong window costs no points.
 - Nobody joins a crowd that already has its window's share, even if it gathered for an earlier window or when trust was higher.
-- A window has to open before the season ends. One that's still undecided then counts for nothing.
+- A window can be any distance ahead, but has to open before the season ends. One that's still undecided then counts for nothing.
+- A window or draft that opens on a later day than the clock shows has that day before its times, in the board's status, the draft's line and the news of its posting. One that opens today, or opened yesterday, has just its times. News isn't reworded once it's shown, so it keeps its day past midnight.
 - The suggested draft goes by the geyser's average interval alone.
-- The survey can be changed until the season ends, and isn't scored if the player leaves early. A mark of the wrong kind is a wrong mark.
+- The survey can be changed until the season ends, and is scored then, but not if the player leaves early. A mark of the wrong kind is a wrong mark.
 - The rank goes by points per day, and rises at 700, 1400, 2200 and 3200.
 - The clock waits while the terminal is too small, or the player is being asked whether to quit. While it's too small, `q` quits without asking.
