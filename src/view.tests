@@ -1,34 +1,6 @@
-// A Session runs the view with no terminal.
+import ./game { Game, down, left, right, up }
 import ./helpers { next_start }
 import ./window { Window }
-
-const down = "\x1b[B"
-const up = "\x1b[A"
-const left = "\x1b[D"
-const right = "\x1b[C"
-
-type Game { app: App, session: ui.Session }
-
-fn Game.new(size: (Int, Int) = (80, 24)) -> Game {
-  Game { app: App.new(1, 1), session: ui.Session.new(size) }
-}
-
-fn Game.screen(edit self) -> Text {
-  @session.render((edit provider) => with ui.View = edit provider { show(edit @app) }).text()
-}
-
-// Returns the screen after these keys.
-fn Game.press(edit self, keys: Str) -> Text {
-  @session.send_keys(keys)
-  @screen()
-}
-
-fn Game.wait(edit self, beats: Int, beat: Duration) {
-  for _ in 0..beats {
-    @session.advance(beat)
-    _ = @screen()
-  }
-}
 
 test "keys choose a geyser, shape a window, post it and take it down" {
   var game = Game.new()
@@ -71,7 +43,7 @@ test "the arrows go round the geysers, and bring back a posted window as the dra
 }
 
 test "the header shows the trust and the score" {
-  var game = Game { app: App.new(3, 1), session: ui.Session.new((80, 24)) }
+  var game = Game.with_seed(3, 1)
   expect game.screen().lines()[0].ends_with("Trust 60%  Score 0")
   game.app.draft = Window { opens: next_start(game.app.season, :abbot), width: :five }
   game.app.post()
@@ -80,7 +52,7 @@ test "the header shows the trust and the score" {
 }
 
 test "holding Enter while the clock runs draws no more visitors than trust allows" {
-  var game = Game { app: App.new(3, 1), session: ui.Session.new((80, 24)) }
+  var game = Game.with_seed(3, 1)
   _ = game.press("--<<<<<<< ")
 
   // The draft keeps 20 minutes ahead of the clock, so each Enter puts the window off by a minute.
@@ -121,7 +93,7 @@ test "the clock runs only after Space, and stops again" {
 }
 
 test "n skips ahead until an eruption ends or a window runs out" {
-  var game = Game { app: App.new(3, 1), session: ui.Session.new((80, 24)) }
+  var game = Game.with_seed(3, 1)
   expect game.press("--<<<<<<<\r").contains("08:20–08:25")
 
   // Cauldron's eruption ends a minute before Abbot's window runs out.
@@ -189,7 +161,7 @@ test "the survey shows the real connections once the season is over" {
 }
 
 test "the survey's result says of each pair what was there, what was marked and what that earned" {
-  var game = Game { app: App.new(3, 1), session: ui.Session.new((80, 24)) }
+  var game = Game.with_seed(3, 1)
   _ = game.press("mmccm")
   while not game.app.season.is_over() { game.app.pass_minute() }
   expect game.screen().contains("A–B   nothing  heat      -100")
@@ -233,7 +205,7 @@ test "no keys, at any size of screen, change the geysers or a window that has op
   seed: u32,
   steps: List<Step>,
 ) {
-  var game = Game { app: App.new(seed, 1), session: ui.Session.new((80, 24)) }
+  var game = Game.with_seed(seed, 1)
   var unwatched = copy game.app.season.field
   for step in steps.first_items(30) {
     before = copy game.app.season
@@ -271,7 +243,7 @@ test "every page can be drawn all season, wherever the draft is" {
 }
 
 test "the longest season can be played to its end" {
-  var game = Game { app: App.new(5, 30), session: ui.Session.new((80, 24)) }
+  var game = Game.with_seed(5, 30)
   while not game.app.season.is_over() {
     if game.app.season.stand(:abbot).window is none { game.app.post() }
     game.app.pass_minute()
