@@ -35,3 +35,9 @@ pub fn Game.wait(edit self, beats: Int, beat: Duration) {
     _ = @screen()
   }
 }
+
+// Presses n, and lets the clock go on until it stops.
+pub fn Game.press_n(edit self) {
+  _ = @press("n")
+  while @app.minute_length() is not none { @app.pass_minute() }
+}
