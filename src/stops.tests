@@ -2,9 +2,10 @@
 import ./app { News }
 import ./clock
 import ./game { Game, down, up }
-import ./season { minutes_per_day }
+import ./helpers { History }
+import ./season { Season, minutes_per_day }
 import ./springs { Spring }
-import ./window { Window }
+import ./window { Width, Window }
 
 fn at(hour: Int, minute: Int) -> Int { 2 * minutes_per_day + hour * 60 + minute }
 
@@ -12,6 +13,16 @@ fn no_window(title: Str) -> News { News { text: "{title} erupts, with no window 
 
 fn ran_out(title: Str) -> News {
   News { text: "{title}'s window has closed, and it didn't erupt in time.", tone: :bad }
+}
+
+fn too_early(title: Str, minutes: Int) -> News {
+  early = minutes.with_noun("minute", "minutes")
+  News { text: "{title} erupts {early} before its window.", tone: :bad }
+}
+
+fn on_time(title: Str, visitors: Int, points: Int) -> News {
+  crowd = visitors.with_noun("visitor", "visitors")
+  News { text: "{title} erupts on time, in front of {crowd}! +{points}", tone: :good }
 }
 
 fn expect_stop(edit game: Game, time: Str, spring: Spring, news: News) {
@@ -74,8 +85,7 @@ test "n stops for each of two windows that run out in one minute" {
 test "a stop gives its own geyser's result, though another has erupted since" {
   var game = Game.with_seed(2)
   game.app.season.post(:dervish, Window { opens: at(8, 20), width: :twenty })
-  on_time = News { text: "Dervish erupts on time, in front of 7 visitors! +42", tone: :good }
-  expect_stop(edit game, "08:35", :dervish, on_time)
+  expect_stop(edit game, "08:35", :dervish, on_time("Dervish", 7, 42))
   expect game.app.season.points() == 42
   expect_stop(edit game, "08:38", :bellows, no_window("Bellows"))
   expect game.app.season.points() == 42
@@ -90,4 +100,163 @@ test "a window that runs out as its geyser starts gets one stop, when the erupti
   expect_stop(edit game, "11:50", :abbot, ran_out("Abbot"))
   game.press_n()
   expect game.app.season.now() > at(11, 50)
+}
+
+test "n alone brings the warden to every eruption's end once, with news of that geyser" (
+  seed: u32,
+  posts_drafts: Bool,
+) {
+  var game = Game.with_seed(seed, 1), visits = List<(Int, Spring)>()
+  (opening, closing) = (game.app.season.now(), game.app.season.last_minute)
+  loop {
+    game.press_n()
+    if game.app.season.is_over() { break }
+    expect game.app.news.text.starts_with(game.app.selected.title)
+    visits.push((game.app.season.now(), game.app.selected))
+    if posts_drafts { _ = game.press("\r") }
+  }
+
+  history = History.new(seed, closing)
+  for spring in Spring.all {
+    for burst in history.bursts(spring).filter(it => opening < it.end < closing) {
+      expect visits.count(visit => visit == (burst.end, spring)) == 1
+    }
+  }
+}
+
+// A plain model of the stops, from the words of README.md. Its season has no interface, and is only
+// given the same windows in the same minutes as the game's.
+data Model {
+  history: History,
+  season: Season,
+  // What there is to say of each geyser's latest eruption.
+  eruption_news: List<News> = Spring.all.map(spring => no_window(spring.title)),
+  waiting: List<(Spring, News)> = [],
+}
+
+// Returns the stops that the minute calls for.
+fn Model.pass_minute(edit self) -> List<(Spring, News)> {
+  before = copy @season.stands
+  @season.pass_minute()
+  now = @season.now()
+  var stops = List<(Spring, News)>()
+  for place, spring in Spring.all {
+    stand = before[place]
+    has_run_out = stand.window is some(window) and now > window.opens + window.width.minutes
+    if @history.starts_at(spring, now) {
+      @eruption_news[place] = match stand.window {
+        none => no_window(spring.title)
+        some(_) if has_run_out => ran_out(spring.title)
+        some(window) if now < window.opens => too_early(spring.title, window.opens - now)
+        some(_) =>
+          on_time(spring.title, stand.crowd.size(), @season.stands[place].points - stand.points)
+      }
+    } else if has_run_out {
+      stops.push((spring, ran_out(spring.title)))
+    }
+
+    if @history.is_erupting(spring, now - 1) and not @history.is_erupting(spring, now) {
+      stops.push((spring, @eruption_news[place]))
+    }
+  }
+
+  stops
+}
+
+fn next_in_both(edit game: Game, edit model: Model) {
+  game.press_n()
+  while model.waiting.is_empty() and not model.season.is_over() {
+    model.waiting = model.pass_minute()
+  }
+
+  if model.season.is_over() { return }
+  expect (game.app.selected, game.app.news) == model.waiting.remove(0)
+}
+
+fn run_in_both(edit game: Game, edit model: Model, minutes: Int) {
+  _ = game.press(" ")
+  model.waiting.clear()
+  for _ in 0..min(minutes, model.season.last_minute - model.season.now()) {
+    game.app.pass_minute()
+    _ = model.pass_minute()
+  }
+
+  _ = game.press(" ")
+}
+
+// Gives every geyser a window that runs out as this one next starts or finishes erupting, or just
+// after. Windows placed by chance would seldom put several stops in one minute.
+fn post_for_all(edit game: Game, history: History, target: Spring, aim: Aim, width: Width) {
+  earliest = game.app.season.now() + 21 + width.minutes
+  burst = history.bursts(target).first_where(it => it.start >= earliest) else panic("it went quiet")
+  runs_out = [burst.start, burst.start + 1, burst.end][Int(aim)]
+  for _ in Spring.all {
+    game.app.draft = Window { opens: runs_out - 1 - width.minutes, width }
+    _ = game.press("\r{down}")
+  }
+}
+
+type Aim = at_start | after_start | at_end
+type Step = next(Few) | run(u8) | post_for_all(Spring, Aim, Width) | key(u8)
+type Few = Int where 1 <= it <= 8
+
+const paused_keys = [up, down, "\r", "x", "m", "c", "\t", "2", "<", ">", "+", "-", "qn"]
+
+fn take_in_both(edit game: Game, edit model: Model, step: Step) {
+  match step {
+    :next(times) => for _ in 0..times {
+      next_in_both(edit game, edit model)
+      expect game.app.season.now() == model.season.now()
+    }
+    :run(minutes) => run_in_both(edit game, edit model, minutes)
+    :post_for_all(target, aim, width) => post_for_all(edit game, model.history, target, aim, width)
+    :key(choice) => _ = game.press(paused_keys[choice % paused_keys.size])
+  }
+
+  for spring in Spring.all {
+    window = game.app.season.stand(spring).window
+    if window == model.season.stand(spring).window { continue }
+    if window is some(posted) {
+      model.season.post(spring, posted)
+    } else {
+      model.season.withdraw(spring)
+    }
+  }
+
+  expect game.app.season.now() == model.season.now()
+  expect game.app.season.trust == model.season.trust
+  expect game.app.season.stands == model.season.stands
+}
+
+fn play_both(seed: u32, steps: [Step]) {
+  var game = Game.with_seed(seed, 1)
+  season = Season.new(seed, 1)
+  var model = Model { history: History.new(seed, season.last_minute + minutes_per_day), season }
+  for step in steps {
+    if model.season.is_over() { break }
+    take_in_both(edit game, edit model, step)
+  }
+
+  while not model.season.is_over() { take_in_both(edit game, edit model, :next(1)) }
+}
+
+test "the stops and their news agree with the model, whatever the warden does" (
+  seed: u32,
+  steps: List<Step>,
+) {
+  play_both(seed, steps)
+}
+
+test "they agree when many stops share a minute, with keys pressed between them" {
+  aim = each(Aim.all)
+  var steps = List<Step>()
+  for round in 0..60 {
+    if round % 6 == 0 {
+      steps.push(:post_for_all(Spring.all[round / 6 % 5], aim, :ten))
+    }
+
+    steps.append([:next(1), :key(u8(round))])
+  }
+
+  play_both(80, steps)
 }
