@@ -2,7 +2,6 @@
 
 ## Open questions about the spec
 - **Should the intervals page show dots that share a cell?** The later one shows. At 80 columns that hides about 18% of the dots when the season opens, and 74% after 30 days. Two in five of those are under a dot of another kind. The alternatives are a symbol for a mixed cell, or plotting only recent intervals.
-- **Should `n` and the news report everything that happens in one minute?** `n` stops once, at the westernmost geyser, and the news tells of the easternmost. If a geyser erupts in the very minute that its window runs out, `n` doesn't stop for that window, but goes on until an eruption ends. The board shows every result. The alternative is to stop for each in turn.
 
 ## Rules that must always hold
 1. A geyser erupts when its chamber is full and boiling, and at no other time. Each minute of an eruption takes 7% of its water and heat, which it has to regain. So given the same supply afterward, a longer eruption leaves it longer to wait, and given the same thefts too, no shorter. In a real field those differ from wait to wait, which is meant to blur the rule: of two unequal eruptions at one geyser, the longer leaves the longer wait about 93 times in 100. One that's half as long again always does, unless the spring was robbed after the shorter.
@@ -13,6 +12,7 @@
 6. A window pays if the eruption starts inside it, only then, and only once.
 7. The notebook shows what really happened.
 8. My score and trust from windows depend only on which I posted and in which minutes, and not on how I moved the clock.
+9. If I move time only with `n`, I'm brought to every geyser that finishes erupting before the season ends, once for each eruption, and the news there is about that geyser.
 
 ## Other rules
 - The notebook has two days of records when the season opens, at 08:00 on day 1. A season lasts from 1 to 30 days, and the park never closes.
@@ -28,6 +28,8 @@
 - Nobody joins a crowd that already has its window's share, even if it gathered for an earlier window or when trust was higher.
 - A window can be any distance ahead, but has to open before the season ends. One that's still undecided then counts for nothing.
 - A window or draft that opens on a later day than the clock shows has that day before its times, in the board's status, the draft's line and the news of its posting. One that opens today, or opened yesterday, has just its times. News isn't reworded once it's shown, so it keeps its day past midnight.
+- Choosing a geyser, posting, taking down, marking and turning pages neither lose nor add a stop of `n`. Space drops the stops that remain, even if it's pressed again before a minute has passed, and so does the season's end.
+- While the clock is moving, the news tells of the latest eruption to start or window to run out, and of the easternmost if there are several in a minute.
 - The suggested draft goes by the geyser's average interval alone.
 - The survey can be changed until the season ends, and is scored then, but not if the player leaves early. A mark of the wrong kind is a wrong mark.
 - The rank goes by points per day, and rises at 700, 1400, 2200 and 3200.

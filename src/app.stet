@@ -1,5 +1,6 @@
 // The state of the interface, and what the player can do to it.
 import ./clock
+import ./field { Field }
 import ./plumbing { Link }
 import ./report
 import ./season { Days, Season, notice_minutes }
@@ -33,6 +34,8 @@ pub data App {
   // The window that Enter would post for the selected geyser.
   draft: Window,
   pace: Pace = :paused,
+  // The geysers that skipping has yet to stop at in this minute, from west to east.
+  stops: List<Spring> = [],
   is_confirming_quit: Bool = false,
   news: News = News {
     text: "Welcome, warden. Post a window for each geyser, then press n. New here? Press ?",
@@ -102,7 +105,20 @@ pub fn App.cycle_mark(edit self) {
   @tell("Your survey says that {@selected.title} and {@compared.title} share {shared}.")
 }
 
+// Goes to the next of this minute's stops, or skips ahead if none remains.
+pub fn App.skip(edit self) {
+  if @stops.is_empty() {
+    @pace = :skipping
+    return
+  }
+
+  @pace = :paused
+  @select(@stops.remove(0))
+  @news = latest_news(@season, @selected)
+}
+
 pub fn App.toggle_pause(edit self) {
+  @stops.clear()
   @pace = if @pace is :paused { :running } else { :paused }
 }
 
@@ -118,34 +134,45 @@ pub fn App.minute_length(self) -> Duration? {
 }
 
 pub fn App.pass_minute(edit self) {
+  before = copy @season.field
   @season.pass_minute()
   @move_draft(0)
   for spring in Spring.all { @announce(spring) }
+  if @pace is :skipping {
+    @stops = Spring.all.filter(spring => needs_warden(before, @season, spring))
+    @skip()
+  }
+
   if @season.is_over() {
+    @stops.clear()
     @page = :survey
     @tell(report.summary(@season), :good)
   }
 }
 
-// Tells the player what has just happened at a spring.
-fn App.announce(edit self, spring: Spring) {
-  now = @season.now()
-  outcome = @season.stand(spring).outcomes.last()
-  eruption = @season.latest_eruption(spring)
-  if outcome is some(decided) and decided.at == now {
-    @news = outcome_news(spring, decided)
-    if decided.verdict is :late and not eruption.covers(now) { @stop_skipping_at(spring) }
-  } else if eruption.start == now {
-    @tell("{spring.title} erupts, with no window posted.")
-  }
-
-  if eruption.start + eruption.duration == now { @stop_skipping_at(spring) }
+// Says whether this minute has ended a geyser's eruption, or its window has run out. If it has just
+// started to erupt, the warden needs to see for how long, so that window's stop waits for the end.
+fn needs_warden(before: Field, season: Season, spring: Spring) -> Bool {
+  not season.field.chamber(spring).is_erupting
+    and (before.chamber(spring).is_erupting or season.outcome_at(spring, season.now()) is not none)
 }
 
-fn App.stop_skipping_at(edit self, spring: Spring) {
-  if @pace is not :skipping { return }
-  @pace = :paused
-  @select(spring)
+// Tells the player if a geyser has just started to erupt, or its window has just run out.
+fn App.announce(edit self, spring: Spring) {
+  now = @season.now()
+  if @season.outcome_at(spring, now) is not none or @season.latest_eruption(spring).start == now {
+    @news = latest_news(@season, spring)
+  }
+}
+
+// Gives the result of the window that this minute decided, or else of the one that the geyser's
+// latest eruption did. A window needs more notice than an eruption lasts, so by the time that ends
+// no later one has been decided.
+fn latest_news(season: Season, spring: Spring) -> News {
+  outcome = season.outcome_at(spring, season.now())
+    else season.outcome_at(spring, season.latest_eruption(spring).start)
+  if outcome is some(decided) { return outcome_news(spring, decided) }
+  News { text: "{spring.title} erupts, with no window posted." }
 }
 
 fn App.tell(edit self, text: Str, tone: Tone = :plain) { @news = News { text, tone } }

@@ -1,8 +1,8 @@
 import ./helpers { History, next_start }
 import ./window { Width }
 
-fn App.skip(edit self) {
-  @pace = :skipping
+fn App.skip_to_stop(edit self) {
+  @skip()
   while @minute_length() is not none { @pass_minute() }
 }
 
@@ -35,25 +35,25 @@ test "the draft is resized around its middle, and stops at the narrowest" {
 
 test "skipping stops at the geyser whose eruption has just ended" {
   var app = App.new(u32(each(0..5)), 1)
-  app.skip()
+  app.skip_to_stop()
   last = app.season.notebook.eruptions(app.selected).last() else panic("it has erupted")
   expect app.pace is :paused and last.start + last.duration == app.season.now()
 }
 
 // Returns the first minute after this one at which an eruption ends or a window runs out, and the
-// westernmost spring at which it does. An eruption that starts by then makes a window's end moot.
-fn next_stop(history: History, season: Season) -> (Int, Spring) {
+// springs at which one does. An eruption that starts by then makes a window's end moot.
+fn next_stops(history: History, season: Season) -> (Int, List<Spring>) {
   for minute in season.now() + 1..history.fields.size {
-    for spring in Spring.all {
+    springs = Spring.all.filter(spring => {
       if history.is_erupting(spring, minute - 1) and not history.is_erupting(spring, minute) {
-        return (minute, spring)
+        return true
       }
 
-      window = season.stand(spring).window else continue
-      if minute == window.opens + window.width.minutes + 1 and minute < next_start(season, spring) {
-        return (minute, spring)
-      }
-    }
+      window = season.stand(spring).window else return false
+      minute == window.opens + window.width.minutes + 1 and minute < next_start(season, spring)
+    })
+
+    if not springs.is_empty() { return (minute, springs) }
   }
 
   panic("nothing erupted")
@@ -70,9 +70,11 @@ test "skipping stops at the first eruption to end or window to run out" (
   }
 
   for _ in 0..8 {
-    expected = next_stop(history, app.season)
-    app.skip()
-    expect (app.season.now(), app.selected) == expected and app.pace is :paused
+    (minute, springs) = next_stops(history, app.season)
+    for spring in springs {
+      app.skip_to_stop()
+      expect (app.season.now(), app.selected) == (minute, spring) and app.pace is :paused
+    }
   }
 }
 
@@ -89,7 +91,7 @@ fn about_to_run_out(minutes_before: Int) -> App {
 
 test "skipping stops in the minute that a window runs out, at its geyser" {
   var app = about_to_run_out(1)
-  app.skip()
+  app.skip_to_stop()
   expect clock.time_of_day(app.season.now()) == "11:37" and app.selected is :abbot
 }
 
@@ -97,9 +99,9 @@ test "if the geyser erupts just as its window runs out, skipping waits to see fo
   var app = about_to_run_out(0)
 
   // Cauldron's eruption is the first to end, and Abbot's lasts for 12 minutes.
-  app.skip()
+  app.skip_to_stop()
   expect clock.time_of_day(app.season.now()) == "11:42" and app.selected is :cauldron
-  app.skip()
+  app.skip_to_stop()
   expect clock.time_of_day(app.season.now()) == "11:50" and app.selected is :abbot
 }
 
@@ -122,7 +124,7 @@ test "an open window is defended, with a reason" {
 
 test "the clock stops when the season ends" {
   var app = App.new(1, 1)
-  while not app.season.is_over() { app.skip() }
+  while not app.season.is_over() { app.skip_to_stop() }
   app.toggle_pause()
   expect app.minute_length() is none and clock.day_and_time(app.season.now()) == "Day 2 08:00"
 }

@@ -4,7 +4,7 @@ import ./field { Field }
 import ./notebook { Eruption, Notebook }
 import ./plumbing { Link, Plumbing }
 import ./springs { Spring }
-import ./stand { Stand, follows, visitors_follow }
+import ./stand { Outcome, Stand, follows, visitors_follow }
 import ./survey
 import ./window { Verdict, Window }
 
@@ -76,6 +76,12 @@ pub fn Season.stand(self, spring: Spring) -> read Stand { @stands[Int(spring)] }
 
 pub fn Season.latest_eruption(self, spring: Spring) -> Eruption {
   @notebook.eruptions(spring).last() else panic("every geyser erupts before the season opens")
+}
+
+// Returns the result of a geyser's latest window, if it was decided in that minute.
+pub fn Season.outcome_at(self, spring: Spring, minute: Size) -> Outcome? {
+  outcome = try @stand(spring).outcomes.last()
+  if outcome.at == minute { outcome } else { none }
 }
 
 // The survey counts only at the end, since the score would otherwise give its answers away.

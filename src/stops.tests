@@ -102,6 +102,28 @@ test "a window that runs out as its geyser starts gets one stop, when the erupti
   expect game.app.season.now() > at(11, 50)
 }
 
+test "the season's end drops the stops of its last minute, and gives its own news" {
+  var game = Game.with_seed(3, 1)
+  last_minute = game.app.season.last_minute
+  while game.app.season.now() < last_minute - 26 { game.app.pass_minute() }
+  for spring in Spring.all {
+    game.app.season.post(spring, Window { opens: last_minute - 6, width: :five })
+  }
+
+  while not game.app.season.is_over() { game.press_n() }
+  expect Spring.all.count(spring => game.app.season.outcome_at(spring, last_minute) is not none) > 1
+  screen = game.screen()
+  expect screen.contains("The season is over") and game.app.stops.is_empty()
+  expect game.press("n") == screen
+}
+
+test "while the clock moves, the news is of the latest event, and the easternmost in a minute" {
+  var game = Game.with_seed(11)
+  _ = game.press("{"\r{down}".repeat(5)} ")
+  game.wait(41, 300ms)
+  expect game.screen().contains("Day 1 08:41  running") and game.app.news == ran_out("Dervish")
+}
+
 test "n alone brings the warden to every eruption's end once, with news of that geyser" (
   seed: u32,
   posts_drafts: Bool,
