@@ -11,7 +11,7 @@ fn page(app: App) -> List<Text> {
 fn dot_columns(line: Str) -> List<Int> {
   var columns = List<Int>()
   for column, char in line.char_list() {
-    if char is '○' | '◐' | '●' { columns.push(column) }
+    if char is '○' | '◐' | '●' | '*' { columns.push(column) }
   }
 
   columns
@@ -97,6 +97,16 @@ test "an eruption that starts in the same minute counts in the interval that it 
   // That was the first of Cauldron's two eruptions in an interval of 183 minutes.
   (app.selected, app.compared) = (:ember, :cauldron)
   expect dots(page(app)) == expected_dots(history, :ember, :cauldron)
+}
+
+test "a cell whose dots are of different kinds is mixed, whichever came last" {
+  var app = App.new(11, 2)
+  app.select(:bellows)
+  expect app.compared is :abbot
+  lines = page(app)
+  (duration, expected) = each((9, "◐*◐"), (6, "*○"), (4, "○"))
+  row = lines[13 - duration]
+  expect dot_columns(row).map(column => "{row.char_list()[column]}").join("") == expected
 }
 
 fn two_digits(number: Int) -> Text { "{number / 10}{number % 10}" }
