@@ -2,8 +2,8 @@ import ./helpers { History }
 import ./springs { Spring }
 import ./window { Window }
 
-fn page(app: App) -> List<Text> {
-  var frame = Frame.new((80, 12))
+fn page(app: App, columns: Int = 80) -> List<Text> {
+  var frame = Frame.new((columns, 12))
   draw(edit frame, app)
   frame.text().lines().map(line => "{line}")
 }
@@ -55,15 +55,20 @@ fn dots(lines: [Text]) -> Map<(Int, Int), Char> {
   found
 }
 
-// Where two dots fall in one cell, the later one shows.
-fn expected_dots(history: History, selected: Spring, compared: Spring) -> Map<(Int, Int), Char> {
+// A cell shows a kind of dot only if that's true of every interval in it.
+fn expected_dots(
+  history: History,
+  selected: Spring,
+  compared: Spring,
+  columns: Int = 80,
+) -> Map<(Int, Int), Char> {
   bursts = history.bursts(selected)
-  var longest = 0, expected = Map<(Int, Int), Char>()
+  var longest = 0, counts = Map<(Int, Int), List<Int>>()
   for at in 1..bursts.size {
     longest = max(longest, bursts[at].start - bursts[at - 1].start)
   }
 
-  minutes_per_column = (longest + 15).ceil_div(49)
+  minutes_per_column = (longest + 15).ceil_div(columns - 31)
   for at in 1..bursts.size {
     (burst, next) = (bursts[at - 1], bursts[at])
     var times = 0
@@ -72,21 +77,45 @@ fn expected_dots(history: History, selected: Spring, compared: Spring) -> Map<(I
     }
 
     cell = (13 - (burst.end - burst.start), 9 + (next.start - burst.start) / minutes_per_column)
-    expected[cell] = ['○', '◐', '●'][min(times, 2)]
+    counts.get_or_insert(cell, []).push(times)
   }
 
-  expected
+  Map.of_pairs(counts.map((cell, times) => (cell, true_of_all(times))))
+}
+
+fn true_of_all(times: [Int]) -> Char {
+  if times.all(it => it == 0) { return '○' }
+  if times.all(it => it == 1) { return '◐' }
+  if times.all(it => it > 1) { '●' } else { '*' }
 }
 
 test "each dot says how often the compared spring really erupted in that interval" (seed: u32) {
-  var app = App.new(seed, 1)
+  expect_true_dots(seed, 0, 80)
+}
+
+fn expect_true_dots(seed: u32, days: Int, columns: Int) {
+  var app = App.new(seed, 30)
+  for _ in 0..days * 1440 { app.pass_minute() }
   history = History.new(seed, app.season.now())
   for selected in Spring.all {
     for compared in Spring.all.filter(it => it != selected) {
       (app.selected, app.compared) = (selected, compared)
-      expect dots(page(app)) == expected_dots(history, selected, compared)
+      expect dots(page(app, columns)) == expected_dots(history, selected, compared, columns)
     }
   }
+}
+
+test "no dot hides another as the plot fills up, at any width" (
+  seed: u32,
+  days: u8,
+  extra_columns: u8,
+) {
+  expect_true_dots(seed, days % 4, 80 + Int(extra_columns))
+}
+
+test "no dot hides another at the end of the longest season" {
+  set_time_limit(120s)
+  expect_true_dots(11, 30, 80)
 }
 
 test "an eruption that starts in the same minute counts in the interval that it opens" {
