@@ -1,7 +1,7 @@
 # Notes
 
 ## Open questions about the spec
-- **Should the intervals page show dots that share a cell?** The later one shows. At 80 columns that hides about 18% of the dots when the season opens, and 74% after 30 days. Two in five of those are under a dot of another kind. The alternatives are a symbol for a mixed cell, or plotting only recent intervals.
+None.
 
 ## Rules that must always hold
 1. A geyser erupts when its chamber is full and boiling, and at no other time. Each minute of an eruption takes 7% of its water and heat, which it has to regain. So given the same supply afterward, a longer eruption leaves it longer to wait, and given the same thefts too, no shorter. In a real field those differ from wait to wait, which is meant to blur the rule: of two unequal eruptions at one geyser, the longer leaves the longer wait about 93 times in 100. One that's half as long again always does, unless the spring was robbed after the shorter.
@@ -13,11 +13,12 @@
 7. The notebook shows what really happened.
 8. My score and trust from windows depend only on which I posted and in which minutes, and not on how I moved the clock.
 9. If I move time only with `n`, I'm brought to every geyser that finishes erupting before the season ends, once for each eruption, and the news there is about that geyser.
+10. A cell of the intervals page shows `○`, `◐` or `●` only if that's true of every interval in it.
 
 ## Other rules
 - The notebook has two days of records when the season opens, at 08:00 on day 1. A season lasts from 1 to 30 days, and the park never closes.
 - An eruption lasts from 4 to 12 minutes, by how much steam was trapped. An interval runs from one start to the next.
-- A dot on the intervals page counts the compared spring's eruptions that started in that interval, from its first minute up to the next interval's.
+- A dot on the intervals page counts the compared spring's eruptions that started in that interval, from its first minute up to the next interval's. Every interval is plotted. A cell whose dots are all of one kind shows that kind, and any other shows `*`. Two eruptions and three are the same kind.
 - Where several other springs erupt in one column of the traces, the letter is the compared spring's, or else the westernmost's.
 - The ground's supply of water, heat and steam changes every 45 minutes, by the seed alone. Water and heat each stay within 15% of that spring's usual supply, rounded down.
 - A field has three connections, at least one of each kind. Each runs both ways, and no spring has two of one kind. In each minute of an eruption, a connected spring loses 1.75% of a full store of what they share, which the thief doesn't gain. A spring isn't robbed while it's erupting itself.

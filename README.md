@@ -11,7 +11,7 @@ It needs a UTF-8 terminal of at least 80 columns and 24 rows. Nothing is saved.
 ## Playing
 A geyser erupts when its pool is at the brim and it reaches 100°. A long eruption drains it further, and so does an eruption of a spring that it's connected to.
 
-The clock starts paused. Choose a geyser, and press `2` to see which intervals have followed eruptions as long as its last. Slide the yellow draft over those dots, and press Enter. When each geyser has a window, press `n`. On page `3`, a dip in a trace gives a thief away.
+The clock starts paused. Choose a geyser, and press `2` to see which intervals have followed eruptions as long as its last. Slide the yellow draft over those dots, and press Enter. When each geyser has a window, press `n`. A dot also says how often the compared spring erupted in that interval, and a `*` is a cell whose dots disagree about that. On page `3`, a dip in a trace gives a thief away.
 
 | Key | What it does |
 |-|-|

@@ -38,22 +38,44 @@ pub fn draw(edit frame: Frame, app: App) {
   )
   draw_axes(edit frame, axes)
   draw_current_wait(edit frame, axes, app, latest)
-  for cycle in cycles {
+  dots = cycles.map(cycle => {
     start = cycle.eruption.start
-    (glyph, style) =
-      dot(app.season.notebook.count_between(app.compared, start, start + cycle.interval))
-    frame.put(axes.column(cycle.interval), axes.row(cycle.eruption.duration), glyph, style)
-  }
+    Dot {
+      cell: (axes.column(cycle.interval), axes.row(cycle.eruption.duration)),
+      kind: kind_of(app.season.notebook.count_between(app.compared, start, start + cycle.interval)),
+    }
+  })
+
+  for (column, row), kind in kinds_by_cell(dots) { frame.put(column, row, kind.glyph, kind.style) }
 
   draw_legend(edit frame, app)
   draw_log(edit frame, cycles, latest, app.season.now())
 }
 
-// A dot says how often the compared spring erupted during that interval.
-table dot(times: Size) -> (Str, Style) {
-  0    => ("○", styles.strong)
-  1    => ("◐", styles.compared)
-  else => ("●", styles.compared)
+// A dot says how often the compared spring erupted during that interval. Only a cell is mixed.
+table Kind | glyph: Str | word: Str | style: Style {
+  zero     | "○"        | "never"   | styles.strong
+  one      | "◐"        | "once"    | styles.compared
+  several  | "●"        | "more"    | styles.compared
+  mixed    | "*"        | "mixed"   | styles.plain
+}
+
+data Dot { cell: (Int, Int), kind: Kind }
+
+table kind_of(times: Size) -> Kind {
+  0    => :zero
+  1    => :one
+  else => :several
+}
+
+fn kinds_by_cell(dots: [Dot]) -> Map<(Int, Int), Kind> {
+  var kinds = Map<(Int, Int), Kind>()
+  for dot in dots {
+    is_mixed = kinds.get(dot.cell) is some(kind) and kind != dot.kind
+    kinds[dot.cell] = if is_mixed { :mixed } else { dot.kind }
+  }
+
+  kinds
 }
 
 fn draw_axes(edit frame: Frame, axes: Axes) {
@@ -92,12 +114,8 @@ fn draw_current_wait(edit frame: Frame, axes: Axes, app: App, latest: Eruption) 
 
 fn draw_legend(edit frame: Frame, app: App) {
   frame.put(1, frame.rows - 1, "Meanwhile {app.compared.title} erupted:", styles.compared)
-  for times, words in ["never", "once", "more"] {
-    (glyph, style) = dot(times)
-    frame.append(" {glyph} {words} ", style)
-  }
-
-  frame.append(" ━ wait so far ", styles.faint)
+  for kind in Kind.all { frame.append(" {kind.glyph} {kind.word} ", kind.style) }
+  frame.append(" ━ waited ", styles.faint)
   frame.append(" ░ draft", styles.draft)
 }
 

@@ -188,7 +188,8 @@ test "the axis, the draft and the wait so far are on the same scale as the dots"
   lines = page(app)
   expect lines[5].starts_with("▸ 8 min │━━━━━━·········░░░░░░░░······◐···················  ")
   expect lines[10].starts_with("        └───────┴1h─────┴2h────┴3h─────┴4h────┴5h─────┴6h─  ")
-  expect lines[11] == " Meanwhile Bellows erupted: ○ never  ◐ once  ● more  ━ wait so far  ░ draft"
+  expect lines[11]
+    == " Meanwhile Bellows erupted: ○ never  ◐ once  ● more  * mixed  ━ waited  ░ draft"
 }
 
 test "on a larger screen, each dot is still beside its duration and above its interval" {

@@ -1,5 +1,6 @@
 import ./game { Game, down, left, right, up }
 import ./helpers { next_start }
+import ./springs { Spring }
 import ./window { Window }
 
 test "keys choose a geyser, shape a window, post it and take it down" {
@@ -142,6 +143,14 @@ test "a digit or Tab turns to the intervals, and c compares with the next spring
   expect game.press(each("2", "\t")).contains("Meanwhile Bellows erupted")
   expect game.press("c").contains("Meanwhile Cauldron erupted")
   expect game.press("ccc").contains("Meanwhile Bellows erupted")
+}
+
+test "the whole legend of the intervals fits the smallest screen, with any spring's name" {
+  var game = Game.new()
+  spring = each(Spring.all)
+  (game.app.selected, game.app.compared) = (spring.shifted(1), spring)
+  key = "○ never  ◐ once  ● more  * mixed  ━ waited  ░ draft"
+  expect game.press("2").lines()[13] == " Meanwhile {spring.title} erupted: {key}"
 }
 
 test "m marks water, then heat, then nothing, and the survey draws only the player's marks" {
