@@ -27,7 +27,7 @@ The clock starts paused. Choose a geyser, and press `2` to see which intervals h
 
 When several geysers need you in one minute, `n` stops for each, from west to east, with no time passing. Running the clock with Space drops the stops that remain. At each stop, the news is about that geyser: the result of the window that has just run out or that its eruption decided, or else that it had none. A window that runs out in the very minute that its geyser starts to erupt gets just one stop, when that eruption ends, so that you know its length.
 
-A window has to be posted at least 20 minutes before it opens. If the eruption starts inside it, it earns a prize, and a point from each visitor who's still there.
+A window has to be posted at least 20 minutes before it opens, and shows its day if that's later than today. If the eruption starts inside it, it earns a prize, and a point from each visitor who's still there.
 
 | Minutes wide | 5 | 10 | 20 | 30 | 45 | 60 |
 |-|-|-|-|-|-|-|

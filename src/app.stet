@@ -84,7 +84,8 @@ pub fn App.resize_draft(edit self, steps: Int) {
 
 pub fn App.post(edit self) {
   @season.post(@selected, @draft) catch refusal { return @tell(refusal.message, :bad) }
-  @tell("The sign at {@selected.title} says: next eruption expected at {clock.span(@draft)}.")
+  span = clock.span(@draft, @season.now())
+  @tell("The sign at {@selected.title} says: next eruption expected at {span}.")
 }
 
 pub fn App.withdraw(edit self) {

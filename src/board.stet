@@ -69,8 +69,9 @@ fn overlaps(window: Window, minute: Int) -> Bool {
 fn status(app: App, spring: Spring) -> (Text, Style) {
   stand = app.season.stand(spring)
   if stand.window is some(posted) {
-    if posted.has_opened(app.season.now()) { return ("{clock.span(posted)} OPEN", styles.good) }
-    return (clock.span(posted), posted_style)
+    span = clock.span(posted, app.season.now())
+    if posted.has_opened(app.season.now()) { return ("{span} OPEN", styles.good) }
+    return (span, posted_style)
   }
 
   outcome = stand.outcomes.last() else return ("no window", styles.plain)
@@ -85,5 +86,6 @@ fn describe_draft(app: App) -> Text {
   is_posted = app.season.stand(app.selected).window == app.draft
   label = if is_posted { "Posted" } else { "Draft" }
   worth = "worth {width.prize} and up to {width.draw} in tips"
-  "{label} for {app.selected.title}: {clock.span(app.draft)} ({width.minutes} min), {worth}"
+  span = clock.span(app.draft, app.season.now())
+  "{label} for {app.selected.title}: {span} ({width.minutes} min), {worth}"
 }

@@ -43,6 +43,33 @@ test "a window says OPEN from the minute that it opens until it's decided" {
   }
 }
 
+// Returns a game at 23:30 on day 1 with a window, at a geyser that won't erupt by 00:02.
+fn game_near_midnight(seed: u32, opens: Int) -> App {
+  var app = App.new(seed, 2)
+  app.run_until(at(23, 30))
+  app.select(
+    Spring.all.max_by(it => next_start(app.season, it)) else panic("there are five springs")
+  )
+  expect next_start(app.season, app.selected) > at(24, 2)
+  app.draft = Window { opens, width: :twenty }
+  app.post()
+  app
+}
+
+test "tomorrow's window loses its day at midnight" {
+  var app = game_near_midnight(u32(each(0..5)), at(24, 5))
+  app.run_until(at(23, 59))
+  expect status_of(app, app.selected) == "Day 2 00:05–00:25"
+  app.pass_minute()
+  expect status_of(app, app.selected) == "00:05–00:25"
+}
+
+test "a window that opened yesterday has no day" {
+  var app = game_near_midnight(u32(each(0..5)), at(23, 55))
+  app.run_until(at(24, 2))
+  expect status_of(app, app.selected) == "23:55–00:15 OPEN"
+}
+
 test "the board and the news say how a window turned out" {
   (hour, minute, decided_at, status_text, news, tone) = each(
     (

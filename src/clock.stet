@@ -8,15 +8,25 @@ pub fn time_of_day(minute: Int) -> Text {
 }
 
 // The season opens on day 1.
-pub fn day_and_time(minute: Size) -> Text {
-  "Day {minute / minutes_per_day - opening_minute / minutes_per_day + 1} {time_of_day(minute)}"
+fn day(minute: Size) -> Int {
+  minute / minutes_per_day - opening_minute / minutes_per_day + 1
 }
 
-pub fn span(window: Window) -> Text { "{time_of_day(window.opens)}–{time_of_day(window.closes())}" }
+pub fn day_and_time(minute: Size) -> Text { "Day {day(minute)} {time_of_day(minute)}" }
+
+// Names the day if the window opens on a later one than now.
+pub fn span(window: Window, now: Size) -> Text {
+  is_later = day(window.opens) > day(now)
+  opens = if is_later { day_and_time(window.opens) } else { time_of_day(window.opens) }
+  "{opens}–{time_of_day(window.closes())}"
+}
 
 pub fn hours_and_minutes(minutes: Int) -> Text { "{minutes / 60}h{(minutes % 60).zero_pad(2)}" }
 
 expect day_and_time(opening_minute) == "Day 1 08:00"
 expect day_and_time(opening_minute + 16 * 60 + 5) == "Day 2 00:05"
-expect span(Window { opens: 1435, width: :ten }) == "23:55–00:05"
+expect span(Window { opens: 1435, width: :ten }, 0) == "23:55–00:05"
+expect span(Window { opens: 3 * 1440, width: :ten }, 3 * 1440 - 1) == "Day 2 00:00–00:10"
+expect span(Window { opens: 5 * 1440, width: :ten }, 4 * 1440 + 30) == "Day 4 00:00–00:10"
+expect span(Window { opens: 5 * 1440 - 1, width: :ten }, 4 * 1440) == "23:59–00:09"
 expect hours_and_minutes(125) == "2h05"

@@ -53,7 +53,8 @@ test "--seed chooses the field" {
   seed = each(3, 7)
   Env.arguments = ["--seed", "{seed}"]
   Stdin.after(1s, "qy")
-  expect main() == 0 and Stdout.out.contains(clock.span(App.new(u32(seed), 2).draft))
+  app = App.new(u32(seed), 2)
+  expect main() == 0 and Stdout.out.contains(clock.span(app.draft, app.season.now()))
 }
 
 test "the seed that's printed at the end is that of the field that was played" {

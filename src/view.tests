@@ -1,7 +1,7 @@
 import ./game { Game, down, left, right, up }
 import ./helpers { next_start }
 import ./springs { Spring }
-import ./window { Window }
+import ./window { Width, Window }
 
 test "keys choose a geyser, shape a window, post it and take it down" {
   var game = Game.new()
@@ -10,7 +10,8 @@ test "keys choose a geyser, shape a window, post it and take it down" {
   screen = game.press(">{right}..,-\r")
   posted = game.app.season.stand(:bellows).window else panic("nothing was posted")
   expect posted.opens == suggested + 30 + 5 + 1 + 5 and posted.width is :ten
-  expect screen.contains("Posted for Bellows: {clock.span(posted)} (10 min), worth 60")
+  span = clock.span(posted, game.app.season.now())
+  expect screen.contains("Posted for Bellows: {span} (10 min), worth 60")
   expect screen.lines().any(line => line.starts_with("▸Bellows") and line.count("█") == 2)
   expect game.press("x").contains("The sign at Bellows is blank.")
   expect game.app.season.stand(:bellows).window is none
@@ -81,6 +82,28 @@ test "the board scrolls to follow a draft that's far ahead" {
   var game = Game.new()
   screen = game.press(">".repeat(20))
   expect screen.lines().any(line => line.starts_with("▸Abbot") and line.contains("▒▒▒▒"))
+}
+
+test "a window that opens tomorrow has its day in the draft's line, the status and the news" {
+  var game = Game.with_seed(11)
+  worth = "(20 min), worth 35 and up to 25 in tips"
+  expect game.press(">".repeat(31)).lines()[20] == " Draft for Abbot: 23:55–00:15 {worth}"
+  expect game.press(right.repeat(2)).lines()[20] == " Draft for Abbot: Day 2 00:05–00:25 {worth}"
+  lines = game.press("\r").lines()
+  expect lines[20] == " Posted for Abbot: Day 2 00:05–00:25 {worth}"
+  expect lines[15].starts_with("▸Abbot") and lines[15].ends_with(" Day 2 00:05–00:25")
+  expect lines[21] == " The sign at Abbot says: next eruption expected at Day 2 00:05–00:25."
+}
+
+test "the last day of the longest season fits the smallest screen, with the longest name" {
+  var game = Game.with_seed(11, 30)
+  width = each(Width.all)
+  game.app.select(:cauldron)
+  game.app.draft = Window { opens: game.app.season.last_minute - 60, width }
+  lines = game.press("\r").lines()
+  span = "Day 31 07:00–{clock.time_of_day(7 * 60 + width.minutes)}"
+  expect lines[17].ends_with(span) and lines[21].ends_with("{span}.")
+  expect lines[20].starts_with(" Posted for Cauldron: {span}") and lines[20].ends_with(" in tips")
 }
 
 test "the clock runs only after Space, and stops again" {
