@@ -37,7 +37,7 @@ A window has to be posted at least 20 minutes before it opens, and shows its day
 When the season ends, each right mark on your survey earns 200, and each wrong one costs 100.
 
 ## What's proved
-The proofs cover the rules of the game, and stop short of the screen and the keys.
+The proofs cover the rules of the game and two parts of the interface. They stop short of drawing the screen and reading the keys.
 
 **Underground**
 - A resting geyser erupts just when its chamber is full and boiling. An eruption lasts from 4 to 12 minutes, and each takes 7% of the water and of the heat. A chamber regains no more than the ground supplies, which is within 15% of that spring's usual supply, rounded down.
@@ -59,12 +59,18 @@ The proofs cover the rules of the game, and stop short of the screen and the key
 - The rule for trust adds 4 or takes 8, within 20% and 100%. That it's applied once to each window is only tested.
 - A thermometer reads 100° just when its chamber is boiling.
 
+**The interface**
+- When a geyser finishes erupting while you're skipping ahead, and the season isn't over, the clock pauses and that geyser gets exactly one of that minute's stops. Each further skip selects the next stop, and changes nothing in the season. The news at a stop begins with that geyser's name.
+- The clock stays paused while a stop remains. Only skipping, running the clock and the passing of a minute change the stops.
+- Every dot on the intervals page has its cell, which shows that dot's kind or else is mixed. A cell is mixed only if two of its dots differ. Working out each dot's kind and cell is only tested.
+
 ## What's only tested
 - Waits in real fields. Each is as long as it takes to make up for the eruption and the thefts. An eruption that's half as long again as another leaves a longer wait, unless the spring was robbed after the other. In 40 opening notebooks, the longer of two eruptions leaves the longer wait 93 times in 100. No geyser goes quiet. That more trapped steam makes a longer eruption is tested by examples.
 - That a field has three connections, with at least one of each kind.
 - Trust and the final score, with the survey. src/model.tests compares whole seasons with a plain model of the rules, minute by minute.
-- What the screen says. The log, the dots, the traces, the pools, the steam and the board's eruptions are compared with what the field really did. The board's windows, the news, the report and the rank are tested by examples.
-- The keys, including where `n` stops, and that no key changes the field or a window that has opened.
+- What the screen says. The log, the dots, the traces, the pools, the steam and the board's eruptions are compared with what the field really did. The board's windows and their days, the news, the report and the rank are tested by examples.
+- That `n` stops for windows that run out, that it makes no needless stop, the order of its stops, and the rest of their news. src/stops.tests compares whole seasons with a plain model, which also checks that the stops change no score or trust.
+- The keys, and that no key changes the field or a window that has opened.
 - That reading the evidence pays. Three simple wardens play whole seasons in src/balance.tests.
 
 Indexes, arithmetic and the ranges of numbers are checked at run time wherever the compiler can't show that they're safe. The game isn't proved free of panics.

@@ -25,22 +25,27 @@ pub table Page | key: Char | title: Str {
 pub type Tone = plain | good | bad
 pub data News { text: Text, tone: Tone = :plain }
 
-pub data App {
-  season: Season,
-  page: Page = :field,
-  selected: Spring = :abbot,
+pub type App {
+  pub season: Season,
+  pub page: Page = :field,
+  pub selected: Spring = :abbot,
   // The other spring that the notebook holds the selected one up against.
-  compared: Spring = :bellows,
+  pub compared: Spring = :bellows,
   // The window that Enter would post for the selected geyser.
-  draft: Window,
-  pace: Pace = :paused,
+  pub draft: Window,
+  pub readonly pace: Pace = :paused,
   // The geysers that skipping has yet to stop at in this minute, from west to east.
-  stops: List<Spring> = [],
-  is_confirming_quit: Bool = false,
-  news: News = News {
+  pub readonly stops: List<Spring> = [],
+  pub is_confirming_quit: Bool = false,
+  pub news: News = News {
     text: "Welcome, warden. Post a window for each geyser, then press n. New here? Press ?",
   },
 }
+  // The clock waits while a stop remains.
+  claim @stops.is_empty() or @pace is :paused
+
+  // Only moving the clock loses a stop, or adds one.
+  claim every method except [skip, toggle_pause, pass_minute] { @stops == old @stops }
 
 pub fn App.new(seed: u32, days: Days) -> App {
   season = Season.new(seed, days)
@@ -108,12 +113,20 @@ pub fn App.cycle_mark(edit self) {
 
 // Goes to the next of this minute's stops, or skips ahead if none remains.
 pub fn App.skip(edit self) {
+  claim identical(@season, old @season)
+  claim if (old @stops).is_empty() {
+    @pace is :skipping
+  } else {
+    @pace is :paused
+      and [@selected] + @stops == old @stops
+      and @news.text.starts_with(@selected.title)
+  }
+
   if @stops.is_empty() {
     @pace = :skipping
     return
   }
 
-  @pace = :paused
   @select(@stops.remove(0))
   @news = latest_news(@season, @selected)
 }
@@ -135,12 +148,28 @@ pub fn App.minute_length(self) -> Duration? {
 }
 
 pub fn App.pass_minute(edit self) {
+  // Skipping never passes over a geyser that finishes erupting, and stops for it only once.
+  claim if old @pace is :skipping and not @season.is_over() {
+    every spring: Spring {
+      if (old @season).field.chamber(spring).is_erupting
+          and not @season.field.chamber(spring).is_erupting {
+        @pace is :paused and ([@selected] + @stops).count(stop => stop == spring) == 1
+      }
+    }
+  }
+
+  // Where it stops, the news is about that geyser.
+  claim if old @pace is :skipping and @pace is :paused and not @season.is_over() {
+    @news.text.starts_with(@selected.title)
+  }
+
   before = copy @season.field
   @season.pass_minute()
   @move_draft(0)
   for spring in Spring.all { @announce(spring) }
-  if @pace is :skipping {
-    @stops = Spring.all.filter(spring => needs_warden(before, @season, spring))
+  stops = needing_warden(before, @season)
+  if @pace is :skipping and not stops.is_empty() {
+    (@pace, @stops) = (:paused, stops)
     @skip()
   }
 
@@ -151,11 +180,20 @@ pub fn App.pass_minute(edit self) {
   }
 }
 
-// Says whether this minute has ended a geyser's eruption, or its window has run out. If it has just
-// started to erupt, the warden needs to see for how long, so that window's stop waits for the end.
-fn needs_warden(before: Field, season: Season, spring: Spring) -> Bool {
-  not season.field.chamber(spring).is_erupting
-    and (before.chamber(spring).is_erupting or season.outcome_at(spring, season.now()) is not none)
+// Returns the geysers whose eruption has just ended, or whose window has just run out. If one has
+// just started to erupt, the warden needs to see for how long, so its stop waits for the end.
+fn needing_warden(before: Field, season: Season) -> List<Spring> {
+  claim every spring: Spring {
+    if before.chamber(spring).is_erupting and not season.field.chamber(spring).is_erupting {
+      result.count(stop => stop == spring) == 1
+    }
+  }
+
+  Spring.all.filter(spring => {
+    is_decided = season.outcome_at(spring, season.now()) is not none
+    not season.field.chamber(spring).is_erupting
+      and (before.chamber(spring).is_erupting or is_decided)
+  })
 }
 
 // Tells the player if a geyser has just started to erupt, or its window has just run out.

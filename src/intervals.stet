@@ -69,6 +69,21 @@ table kind_of(times: Size) -> Kind {
 }
 
 fn kinds_by_cell(dots: [Dot]) -> Map<(Int, Int), Kind> {
+  // Every dot is plotted, and its cell never shows it as another kind.
+  claim every dot in dots {
+    result.get(dot.cell) is some(shown) and (shown == dot.kind or shown is :mixed)
+  }
+
+  // A cell shows nothing that it has no dot for, and is mixed only if two of its dots differ.
+  claim every cell, shown in result {
+    any dot in dots {
+      dot.cell == cell
+        and (dot.kind == shown
+          or (shown is :mixed
+            and any other in dots { other.cell == cell and other.kind != dot.kind }))
+    }
+  }
+
   var kinds = Map<(Int, Int), Kind>()
   for dot in dots {
     is_mixed = kinds.get(dot.cell) is some(kind) and kind != dot.kind
