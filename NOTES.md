@@ -1,7 +1,7 @@
 # Notes
 
 ## Open questions about the spec
-None.
+- Should a last call bring a posted window back as the draft even when it opens in less than 20 minutes? For now it chooses the geyser just as the arrows do: the board's bar and status show the posted window, and the draft is that window moved to the earliest time that notice allows.
 
 ## Rules that must always hold
 1. A geyser erupts when its chamber is full and boiling, and at no other time. Each minute of an eruption takes 7% of its water and heat, which it has to regain. So given the same supply afterward, a longer eruption leaves it longer to wait, and given the same thefts too, no shorter. In a real field those differ from wait to wait, which is meant to blur the rule: of two unequal eruptions at one geyser, the longer leaves the longer wait about 93 times in 100. One that's half as long again always does, unless the spring was robbed after the shorter.
@@ -14,6 +14,9 @@ None.
 8. My score and trust from windows depend only on which I posted and in which minutes, and not on how I moved the clock.
 9. If I move time only with `n`, I'm brought to every geyser that finishes erupting before the season ends, once for each eruption, and the news there is about that geyser.
 10. A cell of the intervals page shows `○`, `◐` or `●` only if that's true of every interval in it.
+11. A forecast knows only what's been logged and what I've marked. It never gives away the real connections, or anything else underground.
+12. Forecasts and last calls never post, move or take down a window.
+13. `n` makes at most one last call in each rest.
 
 ## Other rules
 - The notebook has two days of records when the season opens, at 08:00 on day 1. A season lasts from 1 to 30 days, and the park never closes.
@@ -29,9 +32,18 @@ None.
 - Nobody joins a crowd that already has its window's share, even if it gathered for an earlier window or when trust was higher.
 - A window can be any distance ahead, but has to open before the season ends. One that's still undecided then counts for nothing.
 - A window or draft that opens on a later day than the clock shows has that day before its times, in the board's status, the draft's line and the news of its posting. One that opens today, or opened yesterday, has just its times. News isn't reworded once it's shown, so it keeps its day past midnight.
-- Choosing a geyser, posting, taking down, marking and turning pages neither lose nor add a stop of `n`. Space drops the stops that remain, even if it's pressed again before a minute has passed, and so does the season's end.
+- Choosing a geyser, posting, taking down, marking, turning pages, `f` and `l` neither lose nor add one of this minute's stops of `n`. Space drops the stops that remain, even if it's pressed again before a minute has passed, and so does the season's end.
 - While the clock is moving, the news tells of the latest eruption to start or window to run out, and of the easternmost if there are several in a minute.
-- The suggested draft goes by the geyser's average interval alone.
+- A rest runs from the first minute after an eruption up to, but not including, the next one's first. An eruption under way counts as ending with this minute. A geyser's partners are the springs that are marked, now, as sharing with it.
+- A rest's drain is 4 for each minute of the eruption before it, plus the larger of its water thefts and its heat thefts. Each minute of the rest in which a partner erupts, including this minute, is one theft by that partner.
+- A geyser's estimate is the present rest's first minute, plus its drain so far times the total minutes of all its finished rests, divided by their total drain, and rounded down once.
+- Its forecast is the estimate worked again, with thefts still to come added to their kind's total. A resting partner whose estimate is earlier, and not just equal, adds the average length of its finished eruptions, rounded down. An erupting partner adds whatever is left of that average, if anything.
+- A centered draft opens half its width, rounded down, before the forecast, or as soon as notice allows if that's later. The suggested draft is a centered one of 20 minutes. A forecast that changes doesn't move the draft.
+- The news says that a geyser "was" expected if its forecast is before this minute, and gives the day if that's later than today.
+- `◆` has the color that its cell would have had, and `▲` and `│` win over it.
+- A rest's last call is the first minute to arrive in which the geyser isn't erupting and its forecast is at most 30 minutes ahead, or past. So a mark that brings a forecast that close calls nobody until the next minute. A geyser that's resting and already that close as the season opens has none in that rest. One that's erupting then has its call in the rest that follows.
+- A last call is spent without a stop if that geyser's window has opened, even in that minute, if the clock is running with Space, or if last calls are off. A geyser that has another stop in that minute gets only that one.
+- A last call's news gives the forecast as it stands when `n` reaches that stop, even if a mark made at an earlier stop of that minute has moved it.
 - The survey can be changed until the season ends, and is scored then, but not if the player leaves early. A mark of the wrong kind is a wrong mark.
 - The rank goes by points per day, and rises at 700, 1400, 2200 and 3200.
 - The clock waits while the terminal is too small, or the player is being asked whether to quit. While it's too small, `q` quits without asking.
