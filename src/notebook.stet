@@ -11,13 +11,19 @@ pub data Eruption { start: Size, duration: Size }
 
 pub fn Eruption.covers(self, minute: Int) -> Bool { @start <= minute < @start + @duration }
 
+// Returns the first minute after it. One that's under way counts as ending with this minute.
+pub fn Eruption.end(self) -> Int { @start + @duration }
+
+// Each spring's eruptions, oldest first.
+pub type Logs = [List<Eruption>; 5]
+
 // An eruption, and the minutes from its start to the start of the next.
 pub data Cycle { eruption: Eruption, interval: Int }
 
 pub data Reading { water: Store, heat: Store }
 
 pub type Notebook {
-  logs: [List<Eruption>; 5] = [[], [], [], [], []],
+  pub readonly logs: Logs = [[], [], [], [], []],
   // The five springs' readings for each minute, with the latest last.
   readings: Deque<List<Reading>> = Deque(),
 }

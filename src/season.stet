@@ -1,6 +1,7 @@
 // One game: the field, the notebook that watches it and the warden's windows.
 import ./crowd { Trust }
 import ./field { Field }
+import ./forecast
 import ./notebook { Eruption, Notebook }
 import ./plumbing { Link, Plumbing }
 import ./springs { Spring }
@@ -77,6 +78,11 @@ pub fn Season.stand(self, spring: Spring) -> read Stand { @stands[Int(spring)] }
 pub fn Season.latest_eruption(self, spring: Spring) -> Eruption {
   @notebook.eruptions(spring).last() else panic("every geyser erupts before the season opens")
 }
+
+// Returns the minute at which each geyser is expected to erupt next, from west to east.
+pub fn Season.forecasts(self) -> List<Int> { forecast.from_log(@notebook.logs, @marks, @now()) }
+
+pub fn Season.forecast(self, spring: Spring) -> Int { @forecasts()[Int(spring)] }
 
 // Returns the result of a geyser's latest window, if it was decided in that minute.
 pub fn Season.outcome_at(self, spring: Spring, minute: Size) -> Outcome? {
