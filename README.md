@@ -18,12 +18,15 @@ The clock starts paused. Choose a geyser, and press `2` to see which intervals h
 | ↑ ↓ | Choose a geyser |
 | ← →, `,` `.`, `<` `>` | Move the draft by 5 minutes, by 1, or by 30 |
 | `+` `-` | Make it wider or narrower |
+| `f` | Center it on the geyser's forecast |
 | Enter, `x` | Post it, or take the posted window down |
 | `n` | Skip ahead to the next geyser whose eruption ends or whose window runs out |
 | Space | Run or pause the clock |
 | `1` `2` `3` `4` `?`, Tab | Show the field, the intervals, the traces, the survey or how to play |
 | `c`, `m` | Choose the spring to compare with, and mark what the two share |
 | `q` | Quit |
+
+Each geyser has a forecast, from the log and your marks alone. It goes by the length of the last eruption, and by how long the springs that you've marked as its partners have erupted since, or are about to. So right marks make it better. The suggested draft is centered on it, and `f` centers the draft again once the forecast has moved. NOTES.md has the arithmetic.
 
 When several geysers need you in one minute, `n` stops for each, from west to east, with no time passing. Running the clock with Space drops the stops that remain. At each stop, the news is about that geyser: the result of the window that has just run out or that its eruption decided, or else that it had none. A window that runs out in the very minute that its geyser starts to erupt gets just one stop, when that eruption ends, so that you know its length.
 

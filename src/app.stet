@@ -6,9 +6,9 @@ import ./report
 import ./season { Days, Season, notice_minutes }
 import ./springs { Spring }
 import ./stand { Outcome }
-import ./window { Window }
+import ./window { Width, Window }
 
-// A window's times are suggested in steps of this many minutes.
+// A cell of the board is this many minutes long, and an arrow moves the draft by one cell.
 pub const step_minutes = 5
 
 // `skipping` hurries on until a geyser needs a new window.
@@ -54,13 +54,15 @@ pub fn App.new(seed: u32, days: Days) -> App {
 
 fn earliest_opening(season: Season) -> Size { season.now() + notice_minutes }
 
-// Suggests the average interval. That ignores the last eruption's length and the neighbors, which
-// are for the player to allow for.
-fn suggestion(season: Season, spring: Spring) -> Window {
-  mean = season.notebook.mean_interval(spring) else panic("the notebook opens with intervals")
-  opens = max(earliest_opening(season), season.latest_eruption(spring).start + mean - 10)
-  Window { opens: opens.round_up(step_minutes), width: :twenty }
+// Returns a window around a geyser's forecast, or as soon as notice allows if that's later.
+fn centered(season: Season, spring: Spring, width: Width) -> Window {
+  Window {
+    opens: max(season.forecast(spring) - width.minutes / 2, earliest_opening(season)),
+    width,
+  }
 }
+
+fn suggestion(season: Season, spring: Spring) -> Window { centered(season, spring, :twenty) }
 
 pub fn App.select(edit self, spring: Spring) {
   if spring == @compared { @compared = @selected }
@@ -85,6 +87,11 @@ pub fn App.resize_draft(edit self, steps: Int) {
   width = @draft.width.stepped(steps) else return
   before = replace(edit @draft.width, width)
   @move_draft(before.minutes / 2 - width.minutes / 2)
+}
+
+pub fn App.center_draft(edit self) {
+  @draft = centered(@season, @selected, @draft.width)
+  @tell(expectation(@season, @selected))
 }
 
 pub fn App.post(edit self) {
@@ -212,6 +219,12 @@ fn latest_news(season: Season, spring: Spring) -> News {
     else season.outcome_at(spring, season.latest_eruption(spring).start)
   if outcome is some(decided) { return outcome_news(spring, decided) }
   News { text: "{spring.title} erupts, with no window posted." }
+}
+
+fn expectation(season: Season, spring: Spring) -> Text {
+  forecast = season.forecast(spring)
+  verb = if forecast < season.now() { "was" } else { "is" }
+  "{spring.title} {verb} expected at {clock.moment(forecast, season.now())}."
 }
 
 fn App.tell(edit self, text: Str, tone: Tone = :plain) { @news = News { text, tone } }

@@ -1,5 +1,5 @@
 import ./helpers { History, next_start }
-import ./window { Width }
+import ./plain_forecast { plain_forecasts }
 
 fn App.skip_to_stop(edit self) {
   @skip()
@@ -15,13 +15,25 @@ test "the draft can always be posted, however far back it's pushed" {
   expect app.season.stand(:abbot).window == Window { opens: app.season.now() + 20, width: :thirty }
 }
 
-test "the suggested draft lies around the average interval" (seed: u32, spring: Spring) {
+test "the suggested draft lies around the forecast, and a centered one keeps its width" (
+  seed: u32,
+  spring: Spring,
+  link: Link?,
+  minutes_played: u8,
+  width: Width,
+) {
   var app = App.new(seed, 1)
+  app.season.mark(spring, spring.shifted(1), link)
+  for _ in 0..minutes_played { app.pass_minute() }
+  now = app.season.now()
+  forecast = plain_forecasts(History.new(seed, now), app.season.marks, now)[Int(spring)]
   app.select(spring)
-  starts = History.new(seed, app.season.now()).bursts(spring).map(burst => burst.start)
-  [first, .., last] = starts else panic("it has erupted twice")
-  opens = max(last + (last - first) / (starts.size - 1) - 10, app.season.now() + 20)
-  expect app.draft == Window { opens: (opens + 4) / 5 * 5, width: :twenty }
+  expect app.draft == Window { opens: max(forecast - 10, now + 20), width: :twenty }
+
+  app.draft.width = width
+  app.center_draft()
+  expect app.draft
+    == Window { opens: max(forecast - [2, 5, 10, 15, 22, 30][Int(width)], now + 20), width }
 }
 
 test "the draft is resized around its middle, and stops at the narrowest" {

@@ -6,7 +6,19 @@ import ./season { Season }
 import ./springs { Spring }
 import ./window { Width, Window }
 
-type Warden = takes_suggestions | reads_intervals | reads_traces
+type Warden =
+  | takes_averages
+  | reads_intervals
+  | reads_traces
+  | takes_suggestions
+  | takes_suggestions_with_true_marks
+
+// Goes by the average interval, to the next five minutes.
+fn by_average(season: Season, spring: Spring) -> Int {
+  cycles = season.notebook.cycles(spring)
+  expected = season.latest_eruption(spring).start + cycles.sum(it => it.interval) / cycles.size
+  max(expected, season.now() + 30).round_up(5)
+}
 
 // Goes by the intervals that followed eruptions of about the same length.
 fn by_intervals(season: Season, spring: Spring) -> Int? {
@@ -32,15 +44,27 @@ fn around(minute: Int?, width: Width) -> Window? {
   Window { opens: (try minute) - width.minutes / 2, width }
 }
 
+// Stands in for a warden who has finished the survey.
+fn mark_the_truth(edit season: Season) {
+  for at, west in Spring.all {
+    for east in Spring.all[at + 1..] {
+      season.mark(west, east, season.field.plumbing.between(west, east))
+    }
+  }
+}
+
+// Returns what the windows earned, without the survey's own points.
 fn score(warden: Warden, seed: u32) -> Int {
   var app = App.new(seed, 1)
+  if warden is :takes_suggestions_with_true_marks { mark_the_truth(edit app.season) }
   while not app.season.is_over() {
     for spring in Spring.all {
       if app.season.stand(spring).window is not none { continue }
       if app.season.field.chamber(spring).is_erupting { continue }
       app.select(spring)
       app.draft = match warden {
-        :takes_suggestions => app.draft
+        :takes_suggestions | :takes_suggestions_with_true_marks => app.draft
+        :takes_averages => around(by_average(app.season, spring), :twenty) else continue
         :reads_intervals => around(by_intervals(app.season, spring), :twenty) else continue
         :reads_traces => around(by_traces(app.season, spring), :ten) else continue
       }
@@ -51,12 +75,18 @@ fn score(warden: Warden, seed: u32) -> Int {
     app.pass_minute()
   }
 
-  app.season.points()
+  app.season.stands.sum(stand => stand.points)
 }
 
+fn total(warden: Warden) -> Int { [0, 1, 2, 3].sum(seed => score(warden, u32(seed))) }
+
 test "the more of the evidence a warden reads, the better the seasons go" {
-  [suggestions, intervals, traces] = Warden.all.map(
-    warden => [0, 1, 2, 3].sum(seed => score(warden, u32(seed)))
-  ) else panic("there are three wardens")
-  expect 0 < suggestions and suggestions * 3 / 2 < intervals and intervals * 3 / 2 < traces
+  (averages, intervals) = (total(:takes_averages), total(:reads_intervals))
+  expect 0 < averages and averages * 3 / 2 < intervals and intervals * 3 / 2 < total(:reads_traces)
+}
+
+test "the suggested draft beats the average interval, and finding the connections improves it" {
+  unmarked = total(:takes_suggestions)
+  expect total(:takes_averages) * 3 / 2 < unmarked
+    and unmarked < total(:takes_suggestions_with_true_marks)
 }

@@ -14,11 +14,13 @@ fn day(minute: Size) -> Int {
 
 pub fn day_and_time(minute: Size) -> Text { "Day {day(minute)} {time_of_day(minute)}" }
 
-// Names the day if the window opens on a later one than now.
+// Names the day if it's a later one than now.
+pub fn moment(minute: Size, now: Size) -> Text {
+  if day(minute) > day(now) { day_and_time(minute) } else { time_of_day(minute) }
+}
+
 pub fn span(window: Window, now: Size) -> Text {
-  is_later = day(window.opens) > day(now)
-  opens = if is_later { day_and_time(window.opens) } else { time_of_day(window.opens) }
-  "{opens}–{time_of_day(window.closes())}"
+  "{moment(window.opens, now)}–{time_of_day(window.closes())}"
 }
 
 pub fn hours_and_minutes(minutes: Int) -> Text { "{minutes / 60}h{(minutes % 60).zero_pad(2)}" }

@@ -129,11 +129,6 @@ pub fn Notebook.cycles(self, spring: Spring) -> List<Cycle> {
   cycles
 }
 
-pub fn Notebook.mean_interval(self, spring: Spring) -> Int? {
-  cycles = @cycles(spring)
-  if cycles.is_empty() { none } else { cycles.sum(cycle => cycle.interval) / cycles.size }
-}
-
 // Counts a spring's eruptions that started at `from` or later, and before `until`. So spans that
 // meet end to end count each eruption once.
 pub fn Notebook.count_between(self, spring: Spring, from: Int, until: Int) -> Size {

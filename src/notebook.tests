@@ -37,10 +37,9 @@ test "the traces have the last six hours" {
 
 test "an interval runs from one start to the next" {
   var notebook = Notebook.new()
-  expect notebook.mean_interval(:abbot) is none
+  expect notebook.cycles(:abbot).is_empty()
   notebook.logs[0] = [10, 70, 170].map(start => Eruption { start, duration: 5 })
   expect notebook.cycles(:abbot).map(cycle => cycle.interval) == [60, 100]
-  expect notebook.mean_interval(:abbot) == 80
   expect notebook.count_between(:abbot, 10, 170) == 2
   expect notebook.count_between(:abbot, 11, 171) == 2
   expect notebook.count_between(:abbot, 11, 170) == 1

@@ -66,9 +66,19 @@ test "running the clock drops the stops that remain" {
   expect_stop(edit game, "09:21", :abbot, no_window("Abbot"))
 }
 
-test "n stops for each of two windows that run out in one minute" {
+// Bellows's and Dervish's windows will both run out at 08:41.
+fn game_with_five_windows() -> Game {
   var game = Game.with_seed(11)
-  _ = game.press("\r{down}".repeat(5))
+  for opens in [at(8, 25), at(8, 20), at(9, 30), at(8, 20), at(9, 25)] {
+    game.app.draft = Window { opens, width: :twenty }
+    _ = game.press("\r{down}")
+  }
+
+  game
+}
+
+test "n stops for each of two windows that run out in one minute" {
+  var game = game_with_five_windows()
   game.press_n()
   expect clock.time_of_day(game.app.season.now()) == "08:18"
   expect game.app.selected is :cauldron and game.app.season.trust == 52
@@ -118,8 +128,8 @@ test "the season's end drops the stops of its last minute, and gives its own new
 }
 
 test "while the clock moves, the news is of the latest event, and the easternmost in a minute" {
-  var game = Game.with_seed(11)
-  _ = game.press("{"\r{down}".repeat(5)} ")
+  var game = game_with_five_windows()
+  _ = game.press(" ")
   game.wait(41, 300ms)
   expect game.screen().contains("Day 1 08:41  running") and game.app.news == ran_out("Dervish")
 }

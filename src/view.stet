@@ -47,7 +47,10 @@ fn play(edit app: App) {
 fn in_season(edit app: App) {
   ui.canvas(height: :fixed(board.rows), (edit frame) => board.draw(edit frame, app))
   news(app)
-  ui.label(" ↑↓ geyser  ←→ move  +- width  Enter post  x take down", style: styles.faint)
+  ui.label(
+    " ↑↓ geyser  ←→ move  +- width  f forecast  Enter post  x take down",
+    style: styles.faint,
+  )
   ui.label(
     " n next eruption  Space run/pause  Tab page  c compare  m mark  q quit",
     style: styles.faint,
@@ -95,6 +98,7 @@ fn draft_keys(edit app: App) {
   if ui.is_pressed(:char('>')) { app.move_draft(30) }
   if ui.is_pressed(:char('-')) { app.resize_draft(-1) }
   if ui.is_pressed(:char('+')) or ui.is_pressed(:char('=')) { app.resize_draft(1) }
+  if ui.is_pressed(:char('f')) { app.center_draft() }
   if ui.is_pressed(:enter) { app.post() }
   if ui.is_pressed(:char('x')) { app.withdraw() }
 }

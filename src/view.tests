@@ -87,7 +87,7 @@ test "the board scrolls to follow a draft that's far ahead" {
 test "a window that opens tomorrow has its day in the draft's line, the status and the news" {
   var game = Game.with_seed(11)
   worth = "(20 min), worth 35 and up to 25 in tips"
-  expect game.press(">".repeat(31)).lines()[20] == " Draft for Abbot: 23:55–00:15 {worth}"
+  expect game.press("{">".repeat(30)}...").lines()[20] == " Draft for Abbot: 23:55–00:15 {worth}"
   expect game.press(right.repeat(2)).lines()[20] == " Draft for Abbot: Day 2 00:05–00:25 {worth}"
   lines = game.press("\r").lines()
   expect lines[20] == " Posted for Abbot: Day 2 00:05–00:25 {worth}"
@@ -282,4 +282,53 @@ test "the longest season can be played to its end" {
   }
 
   for page in Page.all { expect game.press("{page.key}").contains("Day 31 08:00") }
+}
+
+fn draft_span(game: Game) -> Text { clock.span(game.app.draft, game.app.season.now()) }
+
+test "the suggested draft is around the forecast, and f brings a draft back to it" {
+  var game = Game.with_seed(3)
+  expect game.press(down).contains("Draft for Bellows: 08:27–08:47")
+  expect game.press("f").lines()[21] == " Bellows is expected at 08:37."
+  expect game.press("--{right}f").contains("Draft for Bellows: 08:35–08:40")
+  expect game.press(down).contains("Draft for Cauldron: 08:20–08:40")
+  for words in [
+    "Cauldron is expected at 08:25.",
+    "Dervish is expected at 08:56.",
+    "Ember is expected at 11:04.",
+    "Abbot is expected at 10:46.",
+  ] {
+    expect game.press("f{down}").lines()[21] == " {words}"
+  }
+}
+
+test "marks change the forecast, but the draft waits for f" {
+  (marking, time, span) = each(
+    ("cmmccm", "08:52", "08:42–09:02"),
+    ("cmccm", "09:00", "08:50–09:10"),
+    ("ccmm", "08:35", "08:25–08:45"),
+  )
+  var game = Game.with_seed(3)
+  _ = game.press("{down}{marking}")
+  expect draft_span(game) == "08:27–08:47"
+  expect game.press("f").lines()[21] == " Bellows is expected at {time}."
+  expect draft_span(game) == span
+}
+
+test "a geyser was expected once its forecast has passed, and not in that very minute" {
+  var game = Game.with_seed(11)
+  expect game.press("{down}{down}f").lines()[21] == " Cauldron was expected at 07:34."
+  expect draft_span(game) == "08:20–08:40"
+  for _ in 0..48 { game.app.pass_minute() }
+  expect game.press("{up}f").lines()[21] == " Bellows is expected at 08:48."
+  game.app.pass_minute()
+  expect game.press("f").lines()[21] == " Bellows was expected at 08:48."
+}
+
+test "a forecast for tomorrow has its day" {
+  var game = Game.with_seed(11)
+  while game.app.season.now() < 2 * 1440 + 22 * 60 + 28 { game.press_n() }
+  expect game.screen().contains("Day 1 22:28")
+  expect game.screen().contains("Draft for Cauldron: Day 2 03:48–04:08")
+  expect game.press("f").lines()[21] == " Cauldron is expected at Day 2 03:58."
 }
