@@ -26,7 +26,7 @@ The clock starts paused. Choose a geyser, and press `2` to see which intervals h
 | `c`, `m` | Choose the spring to compare with, and mark what the two share |
 | `q` | Quit |
 
-Each geyser has a forecast, from the log and your marks alone. It goes by the length of the last eruption, and by how long the springs that you've marked as its partners have erupted since, or are about to. So right marks make it better. The suggested draft is centered on it, and `f` centers the draft again once the forecast has moved. NOTES.md has the arithmetic.
+A `◆` on the board is that geyser's forecast, from the log and your marks alone. It goes by the length of the last eruption, and by how long the springs that you've marked as its partners have erupted since, or are about to. So right marks make it better. The suggested draft is centered on it, and `f` centers the draft again once the forecast has moved. NOTES.md has the arithmetic.
 
 When several geysers need you in one minute, `n` stops for each, from west to east, with no time passing. Running the clock with Space drops the stops that remain. At each stop, the news is about that geyser: the result of the window that has just run out or that its eruption decided, or else that it had none. A window that runs out in the very minute that its geyser starts to erupt gets just one stop, when that eruption ends, so that you know its length.
 

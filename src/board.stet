@@ -1,4 +1,5 @@
-// The prediction board: a timeline for each geyser, with its eruptions, its window and the draft.
+// The prediction board: a timeline for each geyser, with its eruptions, its forecast, its window
+// and the draft.
 import extra/tui { Frame, Style }
 import ./app { App, step_minutes }
 import ./clock
@@ -20,6 +21,7 @@ pub fn draw(edit frame: Frame, app: App) {
   columns = frame.columns - name_columns - status_columns
   scrolled = app.draft.closes() - (columns - 2) * step_minutes
   first_minute = max(app.season.now() - past_minutes, scrolled) / step_minutes * step_minutes
+  forecasts = app.season.forecasts()
   frame.put(0, 0, "─".repeat(frame.columns), styles.faint)
   for column in 0..columns {
     minute = first_minute + column * step_minutes
@@ -28,7 +30,7 @@ pub fn draw(edit frame: Frame, app: App) {
     }
 
     for spring in Spring.all {
-      (glyph, style) = timeline_cell(app, spring, minute)
+      (glyph, style) = timeline_cell(app, spring, minute, forecasts[Int(spring)])
       frame.put(name_columns + column, 1 + Int(spring), glyph, style)
     }
   }
@@ -44,11 +46,18 @@ pub fn draw(edit frame: Frame, app: App) {
 }
 
 // Returns the cell for the few minutes that begin at `minute`.
-fn timeline_cell(app: App, spring: Spring, minute: Int) -> (Str, Style) {
+fn timeline_cell(app: App, spring: Spring, minute: Int, forecast: Int) -> (Str, Style) {
   season = app.season
   end = minute + step_minutes
   if season.notebook.count_between(spring, minute, end) > 0 { return ("▲", styles.strong) }
   if minute <= season.now() < end { return ("│", styles.strong) }
+  (glyph, style) = background_cell(app, spring, minute)
+  (if minute <= forecast < end { "◆" } else { glyph }, style)
+}
+
+// Returns a cell of the posted window, the draft or the bare timeline.
+fn background_cell(app: App, spring: Spring, minute: Int) -> (Str, Style) {
+  season = app.season
   if season.stand(spring).window is some(posted) and overlaps(posted, minute) {
     return ("█", if posted.has_opened(season.now()) { styles.good } else { posted_style })
   }

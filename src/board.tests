@@ -1,5 +1,7 @@
 import ./app { News, Tone }
 import ./helpers { History, next_start }
+import ./plain_forecast { plain_forecasts }
+import ./plumbing { Link }
 
 // At 80 columns, the timeline has 49 cells from column 11 on, and the status begins at column 61.
 fn board(app: App) -> Frame {
@@ -119,7 +121,7 @@ test "the window and the draft lie under their times" {
   app.draft = Window { opens: at(10, 30), width: :thirty }
   lines = board(app).text().lines().map(line => "{line}")
   expect lines[0].starts_with("─────────────────08:00───────09:00───────10:00───────11:00──")
-  expect timeline_of(app, :abbot) == "······│···········████········+·····▒▒▒▒▒▒+······"
+  expect timeline_of(app, :abbot) == "······│···········████········+·····▒▒▒◆▒▒+······"
   expect lines[2..6].all(line => not line.contains("█") and not line.contains("▒"))
   expect lines[6] == " Draft for Abbot: 10:30–11:00 (30 min), worth 20 and up to 15 in tips"
 }
@@ -144,4 +146,74 @@ test "the timeline marks just the eruptions that really started" (seed: u32, min
       expect (cell == '▲') == history.bursts(spring).any(burst => first <= burst.start < first + 5)
     }
   }
+}
+
+// Returns the minute at which the forecast's cell begins, if the board isn't scrolled.
+fn forecast_cell(app: App, spring: Spring) -> Int? {
+  column = try timeline_of(app, spring).char_list().find('◆')
+  app.season.now() / 5 * 5 - 30 + 5 * column
+}
+
+test "the forecast's cell moves as soon as a mark does, and the draft stays" {
+  var app = App.new(3, 2)
+  app.select(:bellows)
+  expect forecast_cell(app, :bellows) == at(8, 35)
+  app.season.mark(:bellows, :cauldron, :heat)
+  app.season.mark(:bellows, :ember, :water)
+  expect forecast_cell(app, :bellows) == at(8, 50)
+  expect app.draft == Window { opens: at(8, 27), width: :twenty }
+}
+
+test "the forecast has the color of the cell that it's in" {
+  var app = App.new(3, 1)
+  app.draft = Window { opens: at(10, 40), width: :twenty }
+  (is_posted, selected, now, style) = each(
+    (false, Spring.abbot, at(8, 0), styles.draft),
+    (false, Spring.ember, at(8, 0), styles.faint),
+    (true, Spring.abbot, at(8, 0), Style { color: :cyan }),
+    (true, Spring.abbot, at(10, 40), styles.good),
+  )
+  if is_posted { app.post() }
+  app.select(selected)
+  app.run_until(now)
+  run = board(app).runs()[1].first_where(it => it.text.contains("◆")) else panic("it has no ◆")
+  expect run.style == style
+}
+
+test "an eruption's start and the present both win over the forecast" {
+  var app = App.new(3, 1)
+  app.run_until(at(8, 35))
+  expect app.season.forecast(:bellows) == at(8, 37) and forecast_cell(app, :bellows) is none
+  app.run_until(at(8, 40))
+  expect forecast_cell(app, :bellows) == at(8, 35)
+  start = app.season.latest_eruption(:cauldron).start
+  expect timeline_cell(app, :cauldron, start / 5 * 5, start) == ("▲", styles.strong)
+}
+
+test "each row has one forecast, in its own cell, if that's in view" (
+  seed: u32,
+  link: Link?,
+  minutes_played: u8,
+) {
+  var app = App.new(seed, 1)
+  app.season.mark(:abbot, :cauldron, link)
+  app.run_until(at(8, minutes_played))
+  app.move_draft(-10_000)
+  now = app.season.now()
+  forecasts = plain_forecasts(History.new(seed, now), app.season.marks, now)
+  for spring in Spring.all {
+    for column, cell in timeline_of(app, spring).char_list() {
+      first = now - now % 5 - 30 + 5 * column
+      if cell is '▲' | '│' { continue }
+      expect (cell == '◆') == (first <= forecasts[Int(spring)] < first + 5)
+    }
+  }
+}
+
+test "the forecast scrolls with the board" {
+  var app = App.new(3, 1)
+  app.draft = Window { opens: at(14, 0), width: :twenty }
+  expect board(app).text().lines()[0].starts_with("──────────────────11:00")
+  expect timeline_of(app, :abbot).starts_with("····◆··+")
+  expect not timeline_of(app, :bellows).contains("◆")
 }
