@@ -20,7 +20,8 @@ The clock starts paused. Choose a geyser, and press `2` to see which intervals h
 | `+` `-` | Make it wider or narrower |
 | `f` | Center it on the geyser's forecast |
 | Enter, `x` | Post it, or take the posted window down |
-| `n` | Skip ahead to the next geyser whose eruption ends or whose window runs out |
+| `n` | Skip ahead to the next geyser whose eruption ends, whose window runs out or that has its last call |
+| `l` | Turn last calls off or on |
 | Space | Run or pause the clock |
 | `1` `2` `3` `4` `?`, Tab | Show the field, the intervals, the traces, the survey or how to play |
 | `c`, `m` | Choose the spring to compare with, and mark what the two share |
@@ -28,7 +29,9 @@ The clock starts paused. Choose a geyser, and press `2` to see which intervals h
 
 A `◆` on the board is that geyser's forecast, from the log and your marks alone. It goes by the length of the last eruption, and by how long the springs that you've marked as its partners have erupted since, or are about to. So right marks make it better. The suggested draft is centered on it, and `f` centers the draft again once the forecast has moved. NOTES.md has the arithmetic.
 
-When several geysers need you in one minute, `n` stops for each, from west to east, with no time passing. Running the clock with Space drops the stops that remain. At each stop, the news is about that geyser: the result of the window that has just run out or that its eruption decided, or else that it had none. A window that runs out in the very minute that its geyser starts to erupt gets just one stop, when that eruption ends, so that you know its length.
+Once between any two of a geyser's eruptions, `n` stops for its last call, when its forecast first comes within 30 minutes. That's your chance to correct its window. The call is spent without a stop if that window has opened, if you're running the clock with Space or if last calls are off, and it doesn't come again however the forecast moves.
+
+When several geysers need you in one minute, `n` stops for each, from west to east, with no time passing. Running the clock with Space drops the stops that remain. At each stop, the news is about that geyser: the result of the window that has just run out or that its eruption decided, or else that it had none. A last call gives the forecast, and gives way to any other stop of that geyser's in that minute. A window that runs out in the very minute that its geyser starts to erupt gets just one stop, when that eruption ends, so that you know its length.
 
 A window has to be posted at least 20 minutes before it opens, and shows its day if that's later than today. If the eruption starts inside it, it earns a prize, and a point from each visitor who's still there.
 

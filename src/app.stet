@@ -1,6 +1,7 @@
 // The state of the interface, and what the player can do to it.
 import ./clock
 import ./field { Field }
+import ./last_calls { LastCalls }
 import ./plumbing { Link }
 import ./report
 import ./season { Days, Season, notice_minutes }
@@ -11,7 +12,7 @@ import ./window { Width, Window }
 // A cell of the board is this many minutes long, and an arrow moves the draft by one cell.
 pub const step_minutes = 5
 
-// `skipping` hurries on until a geyser needs a new window.
+// `skipping` hurries on until a geyser needs a new window, or has its last call.
 pub type Pace = paused | running | skipping
 
 pub table Page | key: Char | title: Str {
@@ -25,6 +26,10 @@ pub table Page | key: Char | title: Str {
 pub type Tone = plain | good | bad
 pub data News { text: Text, tone: Tone = :plain }
 
+// A geyser needs a new window when its eruption ends or its window runs out.
+pub type Reason = needs_window | last_call
+pub data Stop { spring: Spring, reason: Reason }
+
 pub type App {
   pub season: Season,
   pub page: Page = :field,
@@ -34,8 +39,9 @@ pub type App {
   // The window that Enter would post for the selected geyser.
   pub draft: Window,
   pub readonly pace: Pace = :paused,
-  // The geysers that skipping has yet to stop at in this minute, from west to east.
-  pub readonly stops: List<Spring> = [],
+  // The stops that skipping has yet to make in this minute, from west to east.
+  pub readonly stops: List<Stop> = [],
+  pub readonly last_calls: LastCalls,
   pub is_confirming_quit: Bool = false,
   pub news: News = News {
     text: "Welcome, warden. Post a window for each geyser, then press n. New here? Press ?",
@@ -49,7 +55,7 @@ pub type App {
 
 pub fn App.new(seed: u32, days: Days) -> App {
   season = Season.new(seed, days)
-  App { draft: suggestion(season, :abbot), season }
+  App { draft: suggestion(season, :abbot), last_calls: LastCalls.new(season), season }
 }
 
 fn earliest_opening(season: Season) -> Size { season.now() + notice_minutes }
@@ -125,7 +131,8 @@ pub fn App.skip(edit self) {
     @pace is :skipping
   } else {
     @pace is :paused
-      and [@selected] + @stops == old @stops
+      and @selected == (old @stops)[0].spring
+      and @stops == (old @stops)[1..]
       and @news.text.starts_with(@selected.title)
   }
 
@@ -134,8 +141,17 @@ pub fn App.skip(edit self) {
     return
   }
 
-  @select(@stops.remove(0))
-  @news = latest_news(@season, @selected)
+  stop = @stops.remove(0)
+  @select(stop.spring)
+  @news = match stop.reason {
+    :needs_window => latest_news(@season, @selected)
+    :last_call => News { text: "{expectation(@season, @selected)} Last call!" }
+  }
+}
+
+pub fn App.toggle_last_calls(edit self) {
+  @last_calls.toggle()
+  @tell(if @last_calls.are_on { "Last calls are on." } else { "Last calls are off." })
 }
 
 pub fn App.toggle_pause(edit self) {
@@ -160,7 +176,8 @@ pub fn App.pass_minute(edit self) {
     every spring: Spring {
       if (old @season).field.chamber(spring).is_erupting
           and not @season.field.chamber(spring).is_erupting {
-        @pace is :paused and ([@selected] + @stops).count(stop => stop == spring) == 1
+        @pace is :paused
+          and ([@selected] + @stops.map(stop => stop.spring)).count(it => it == spring) == 1
       }
     }
   }
@@ -174,7 +191,8 @@ pub fn App.pass_minute(edit self) {
   @season.pass_minute()
   @move_draft(0)
   for spring in Spring.all { @announce(spring) }
-  stops = needing_warden(before, @season)
+  calls = @last_calls.pass_minute(@season)
+  stops = needing_warden(before, @season, calls)
   if @pace is :skipping and not stops.is_empty() {
     (@pace, @stops) = (:paused, stops)
     @skip()
@@ -187,20 +205,26 @@ pub fn App.pass_minute(edit self) {
   }
 }
 
-// Returns the geysers whose eruption has just ended, or whose window has just run out. If one has
-// just started to erupt, the warden needs to see for how long, so its stop waits for the end.
-fn needing_warden(before: Field, season: Season) -> List<Spring> {
+// Returns this minute's stops. A geyser that needs a new window gets no other for its last call.
+fn needing_warden(before: Field, season: Season, calls: [Spring]) -> List<Stop> {
   claim every spring: Spring {
     if before.chamber(spring).is_erupting and not season.field.chamber(spring).is_erupting {
-      result.count(stop => stop == spring) == 1
+      result.count(stop => stop.spring == spring) == 1
     }
   }
 
-  Spring.all.filter(spring => {
-    is_decided = season.outcome_at(spring, season.now()) is not none
-    not season.field.chamber(spring).is_erupting
-      and (before.chamber(spring).is_erupting or is_decided)
+  Spring.all.filter_map(spring => {
+    if needs_window(before, season, spring) { return Stop { spring, reason: :needs_window } }
+    if calls.has(spring) { Stop { spring, reason: :last_call } } else { none }
   })
+}
+
+// Says if a geyser's eruption has just ended, or its window has just run out. If it has just
+// started to erupt, the warden needs to see for how long, so its stop waits for the end.
+fn needs_window(before: Field, season: Season, spring: Spring) -> Bool {
+  is_decided = season.outcome_at(spring, season.now()) is not none
+  not season.field.chamber(spring).is_erupting
+    and (before.chamber(spring).is_erupting or is_decided)
 }
 
 // Tells the player if a geyser has just started to erupt, or its window has just run out.

@@ -45,8 +45,9 @@ test "the draft is resized around its middle, and stops at the narrowest" {
   expect app.draft == Window { opens: 4000, width: :twenty }
 }
 
-test "skipping stops at the geyser whose eruption has just ended" {
+test "with last calls off, skipping stops at the geyser whose eruption has just ended" {
   var app = App.new(u32(each(0..5)), 1)
+  app.toggle_last_calls()
   app.skip_to_stop()
   last = app.season.notebook.eruptions(app.selected).last() else panic("it has erupted")
   expect app.pace is :paused and last.start + last.duration == app.season.now()
@@ -71,11 +72,12 @@ fn next_stops(history: History, season: Season) -> (Int, List<Spring>) {
   panic("nothing erupted")
 }
 
-test "skipping stops at the first eruption to end or window to run out" (
+test "with last calls off, skipping stops at the first eruption to end or window to run out" (
   seed: u32,
   posts: List<(Spring, u8, Width)>,
 ) {
   var app = App.new(seed, 1)
+  app.toggle_last_calls()
   history = History.new(seed, app.season.now() + 1440)
   for (spring, lead, width) in posts.first_items(10) {
     app.season.post(spring, Window { opens: app.season.now() + 20 + lead % 40, width }) catch _ {}

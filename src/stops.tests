@@ -33,8 +33,14 @@ fn expect_stop(edit game: Game, time: Str, spring: Spring, news: News) {
   expect lines[21] == " {news.text}" and game.app.news == news
 }
 
+fn without_last_calls(seed: u32) -> Game {
+  var game = Game.with_seed(seed)
+  _ = game.press("l")
+  game
+}
+
 test "n stops for each of two geysers that finish in one minute" {
-  var game = Game.with_seed(80)
+  var game = without_last_calls(80)
   expect_stop(edit game, "08:45", :bellows, no_window("Bellows"))
   suggested = game.app.draft
   expect_stop(edit game, "08:45", :ember, no_window("Ember"))
@@ -47,17 +53,17 @@ test "n stops for each of two geysers that finish in one minute" {
 }
 
 test "nothing that's done while the clock is paused loses a stop, or adds one" {
-  var game = Game.with_seed(80)
+  var game = without_last_calls(80)
   game.press_n()
 
   // The n after q only answers that the player is staying.
-  _ = game.press(each("\r{up}2", "\rx", down.repeat(3), "cm\t?", ">+", "qn"))
+  _ = game.press(each("\r{up}2", "\rx", down.repeat(3), "cm\t?", ">+", "qn", "f", "ll"))
   expect_stop(edit game, "08:45", :ember, no_window("Ember"))
   expect_stop(edit game, "09:21", :abbot, no_window("Abbot"))
 }
 
 test "running the clock drops the stops that remain" {
-  var game = Game.with_seed(80)
+  var game = without_last_calls(80)
   game.press_n()
   (minutes, time) = each((5, "08:50"), (0, "08:45"))
   _ = game.press(" ")
@@ -68,7 +74,7 @@ test "running the clock drops the stops that remain" {
 
 // Bellows's and Dervish's windows will both run out at 08:41.
 fn game_with_five_windows() -> Game {
-  var game = Game.with_seed(11)
+  var game = without_last_calls(11)
   for opens in [at(8, 25), at(8, 20), at(9, 30), at(8, 20), at(9, 25)] {
     game.app.draft = Window { opens, width: :twenty }
     _ = game.press("\r{down}")
@@ -102,7 +108,7 @@ test "a stop gives its own geyser's result, though another has erupted since" {
 }
 
 test "a window that runs out as its geyser starts gets one stop, when the eruption ends" {
-  var game = Game.with_seed(3)
+  var game = without_last_calls(3)
   game.app.season.post(:abbot, Window { opens: at(11, 27), width: :ten })
   for _ in 0..5 { game.press_n() }
   expect_stop(edit game, "11:04", :ember, no_window("Ember"))
@@ -134,6 +140,127 @@ test "while the clock moves, the news is of the latest event, and the easternmos
   expect game.screen().contains("Day 1 08:41  running") and game.app.news == ran_out("Dervish")
 }
 
+fn last_call(title: Str, time: Str) -> News {
+  News { text: "{title} is expected at {time}. Last call!" }
+}
+
+// Presses n until it has made each of these stops.
+fn expect_stops(edit game: Game, stops: [(Str, Spring)]) {
+  for stop in stops {
+    game.press_n()
+    expect (clock.time_of_day(game.app.season.now()), game.app.selected) == (copy stop.0, stop.1)
+  }
+}
+
+test "a last call comes by the forecast that the marks give" {
+  var game = Game.with_seed(3)
+  _ = game.press("{down}cmmccm")
+  expect_stop(edit game, "08:22", :bellows, last_call("Bellows", "08:52"))
+  expect game.press("{down}f").lines()[21] == " Cauldron is expected at 09:15."
+  expect_stop(edit game, "08:25", :cauldron, no_window("Cauldron"))
+  expect_stop(edit game, "08:26", :dervish, last_call("Dervish", "08:56"))
+}
+
+test "a geyser that's close as the season opens has no last call, and a call takes its turn" {
+  var game = Game.with_seed(11)
+  expect_stop(edit game, "08:18", :bellows, last_call("Bellows", "08:48"))
+  expect_stop(edit game, "08:18", :cauldron, no_window("Cauldron"))
+  expect game.screen().contains("Draft for Cauldron: 10:26–10:46")
+  expect_stop(edit game, "08:32", :abbot, last_call("Abbot", "09:02"))
+  expect_stop(edit game, "08:33", :dervish, last_call("Dervish", "09:03"))
+  expect_stop(edit game, "09:00", :bellows, no_window("Bellows"))
+}
+
+test "last calls begin on" {
+  var game = Game.with_seed(80)
+  expect_stop(edit game, "08:06", :bellows, last_call("Bellows", "08:36"))
+  expect_stop(edit game, "08:17", :ember, last_call("Ember", "08:47"))
+  expect_stop(edit game, "08:40", :abbot, last_call("Abbot", "09:10"))
+  expect_stops(edit game, [("08:45", :bellows), ("08:45", :ember)])
+}
+
+test "l turns last calls off and on, and one that came while they were off is spent" {
+  var game = Game.with_seed(80)
+  expect game.press("l").lines()[21] == " Last calls are off."
+  expect_stop(edit game, "08:45", :bellows, no_window("Bellows"))
+  expect game.press("l").lines()[21] == " Last calls are on."
+  expect_stop(edit game, "08:45", :ember, no_window("Ember"))
+  expect_stop(edit game, "09:21", :abbot, no_window("Abbot"))
+}
+
+test "a last call that comes while the clock runs is spent" {
+  var game = Game.with_seed(80)
+  _ = game.press(" ")
+  game.wait(10, 300ms)
+  screen = game.press(" ")
+  expect screen.contains("Day 1 08:10  paused") and not screen.contains("Last call!")
+  expect_stops(edit game, [("08:17", :ember), ("08:40", :abbot)])
+  expect_stop(edit game, "08:45", :bellows, no_window("Bellows"))
+}
+
+test "a last call is spent if the window has opened, even in that minute" {
+  var game = Game.with_seed(80)
+  opens = each(20, 40, 41)
+  game.app.season.post(:abbot, Window { opens: at(8, opens), width: :sixty })
+  expect_stops(edit game, [("08:06", :bellows), ("08:17", :ember)])
+  if opens == 41 {
+    expect_stop(edit game, "08:40", :abbot, last_call("Abbot", "09:10"))
+  }
+
+  expect_stops(edit game, [("08:45", :bellows), ("08:45", :ember), ("09:21", :abbot)])
+}
+
+test "a geyser whose window runs out at its last call gets only that stop" {
+  var game = Game.with_seed(80)
+  game.app.season.post(:abbot, Window { opens: at(8, 29), width: :ten })
+  expect_stops(edit game, [("08:06", :bellows), ("08:17", :ember)])
+  expect_stop(edit game, "08:40", :abbot, ran_out("Abbot"))
+  expect_stop(edit game, "08:45", :bellows, no_window("Bellows"))
+}
+
+test "a last call and f leave the posted window as it is until Enter" {
+  var game = Game.with_seed(80)
+  game.app.season.post(:ember, Window { opens: at(8, 20), width: :twenty })
+  game.press_n()
+  expect_stop(edit game, "08:17", :ember, last_call("Ember", "08:47"))
+  expect game.screen().lines()[19].ends_with(" 08:20–08:40")
+  lines = game.press("f").lines()
+  expect lines[19].ends_with(" 08:20–08:40") and lines[20].contains("Draft for Ember: 08:37–08:57")
+  expect game.press("\r").lines()[19].ends_with(" 08:37–08:57")
+}
+
+// Returns a game that's stopped for Abbot's window, with Dervish's last call to come in that
+// minute.
+fn with_a_call_waiting() -> Game {
+  var game = Game.with_seed(3)
+  game.app.season.post(:abbot, Window { opens: at(8, 20), width: :five })
+  expect_stops(edit game, [("08:07", :bellows), ("08:25", :cauldron), ("08:26", :abbot)])
+  game
+}
+
+test "l leaves a waiting last call alone, and Space drops it" {
+  var game = with_a_call_waiting()
+  if each(true, false) {
+    _ = game.press("l")
+    expect_stop(edit game, "08:26", :dervish, last_call("Dervish", "08:56"))
+  } else {
+    _ = game.press("  ")
+    game.press_n()
+    expect game.app.season.now() > at(8, 26) and game.app.news != last_call("Dervish", "08:56")
+  }
+}
+
+test "a waiting last call gives the forecast as it stands, and doesn't come again" {
+  var game = with_a_call_waiting()
+  for other in [Spring.bellows, :cauldron] { game.app.season.mark(:dervish, other, :water) }
+  forecast = game.app.season.forecast(:dervish)
+  expect forecast > at(8, 56)
+  expect_stop(edit game, "08:26", :dervish, last_call("Dervish", clock.time_of_day(forecast)))
+  game.press_n()
+  while game.app.selected != :dervish { game.press_n() }
+  expect game.app.news == no_window("Dervish")
+}
+
 test "n alone brings the warden to every eruption's end once, with news of that geyser" (
   seed: u32,
   posts_drafts: Bool,
@@ -157,21 +284,49 @@ test "n alone brings the warden to every eruption's end once, with news of that 
 }
 
 // A plain model of the stops, from the words of README.md. Its season has no interface, and is only
-// given the same windows in the same minutes as the game's.
+// given the same windows and marks in the same minutes as the game's. It takes that season's
+// forecasts as right, since they have a model of their own.
 data Model {
   history: History,
   season: Season,
   // What there is to say of each geyser's latest eruption.
   eruption_news: List<News> = Spring.all.map(spring => no_window(spring.title)),
-  waiting: List<(Spring, News)> = [],
+  // A last call has no news here, since it's worded when its turn comes.
+  waiting: List<(Spring, News?)> = [],
+  makes_last_calls: Bool = true,
+  // The geysers that have had a last call since they last started to erupt.
+  called: Set<Spring> = Set(),
+}
+
+// Returns the geysers whose last call is in this minute.
+fn Model.spend_calls(edit self) -> List<Spring> {
+  now = @season.now()
+  var calls = List<Spring>()
+  for place, forecast in @season.forecasts() {
+    spring = Spring.all[place]
+    if @history.starts_at(spring, now) { _ = @called.swap_remove(spring) }
+    if @history.is_erupting(spring, now) or forecast - now > 30 or @called.has(spring) { continue }
+    @called.add(spring)
+    calls.push(spring)
+  }
+
+  calls
+}
+
+fn Model.last_call_news(self, spring: Spring) -> News {
+  (forecast, now) = (@season.forecast(spring), @season.now())
+  day: Text = if forecast / 1440 > now / 1440 { "Day {forecast / 1440 - 1} " } else { "" }
+  verb = if now > forecast { "was" } else { "is" }
+  News { text: "{spring.title} {verb} expected at {day}{clock.time_of_day(forecast)}. Last call!" }
 }
 
 // Returns the stops that the minute calls for.
-fn Model.pass_minute(edit self) -> List<(Spring, News)> {
+fn Model.pass_minute(edit self) -> List<(Spring, News?)> {
   before = copy @season.stands
   @season.pass_minute()
   now = @season.now()
-  var stops = List<(Spring, News)>()
+  calls = @spend_calls()
+  var stops = List<(Spring, News?)>()
   for place, spring in Spring.all {
     stand = before[place]
     has_run_out = stand.window is some(window) and now > window.opens + window.width.minutes
@@ -190,6 +345,12 @@ fn Model.pass_minute(edit self) -> List<(Spring, News)> {
     if @history.is_erupting(spring, now - 1) and not @history.is_erupting(spring, now) {
       stops.push((spring, @eruption_news[place]))
     }
+
+    has_opened = stand.window is some(window) and window.opens <= now
+    has_stop = stops.any(stop => stop.0 == spring)
+    if calls.has(spring) and @makes_last_calls and not has_opened and not has_stop {
+      stops.push((spring, none))
+    }
   }
 
   stops
@@ -202,7 +363,8 @@ fn next_in_both(edit game: Game, edit model: Model) {
   }
 
   if model.season.is_over() { return }
-  expect (game.app.selected, game.app.news) == model.waiting.remove(0)
+  (spring, news) = model.waiting.remove(0)
+  expect (game.app.selected, game.app.news) == (spring, news else model.last_call_news(spring))
 }
 
 fn run_in_both(edit game: Game, edit model: Model, minutes: Int) {
@@ -232,7 +394,7 @@ type Aim = at_start | after_start | at_end
 type Step = next(Few) | run(u8) | post_for_all(Spring, Aim, Width) | key(u8)
 type Few = Int where 1 <= it <= 8
 
-const paused_keys = [up, down, "\r", "x", "m", "c", "\t", "2", "<", ">", "+", "-", "qn"]
+const paused_keys = [up, down, "\r", "x", "m", "c", "\t", "2", "<", ">", "+", "-", "qn", "f", "l"]
 
 fn take_in_both(edit game: Game, edit model: Model, step: Step) {
   match step {
@@ -242,7 +404,15 @@ fn take_in_both(edit game: Game, edit model: Model, step: Step) {
     }
     :run(minutes) => run_in_both(edit game, edit model, minutes)
     :post_for_all(target, aim, width) => post_for_all(edit game, model.history, target, aim, width)
-    :key(choice) => _ = game.press(paused_keys[choice % paused_keys.size])
+    :key(choice) => {
+      key = paused_keys[choice % paused_keys.size]
+      _ = game.press(key)
+      if key == "l" { model.makes_last_calls = not model.makes_last_calls }
+      if key == "m" {
+        (one, other) = (game.app.selected, game.app.compared)
+        model.season.mark(one, other, game.app.season.marks.between(one, other))
+      }
+    }
   }
 
   for spring in Spring.all {
@@ -264,6 +434,7 @@ fn play_both(seed: u32, steps: [Step]) {
   var game = Game.with_seed(seed, 1)
   season = Season.new(seed, 1)
   var model = Model { history: History.new(seed, season.last_minute + minutes_per_day), season }
+  _ = model.spend_calls()
   for step in steps {
     if model.season.is_over() { break }
     take_in_both(edit game, edit model, step)
@@ -277,6 +448,17 @@ test "the stops and their news agree with the model, whatever the warden does" (
   steps: List<Step>,
 ) {
   play_both(seed, steps)
+}
+
+test "they agree when the marks change at every stop" {
+  var steps = List<Step>()
+  for round in 0..150 {
+    // These keys are c, m and sometimes Enter.
+    steps.append([:next(1), :key(5), :key(4)])
+    if round % 4 == 0 { steps.push(:key(2)) }
+  }
+
+  play_both(u32(each(0..10)), steps)
 }
 
 test "they agree when many stops share a minute, with keys pressed between them" {

@@ -48,7 +48,7 @@ fn in_season(edit app: App) {
   ui.canvas(height: :fixed(board.rows), (edit frame) => board.draw(edit frame, app))
   news(app)
   ui.label(
-    " ↑↓ geyser  ←→ move  +- width  f forecast  Enter post  x take down",
+    " ↑↓ geyser  ←→ move  +- width  f forecast  Enter post  x take down  l last calls",
     style: styles.faint,
   )
   ui.label(
@@ -62,6 +62,7 @@ fn in_season(edit app: App) {
   if ui.is_pressed(:char('m')) { app.cycle_mark() }
   if ui.is_pressed(:char(' ')) { app.toggle_pause() }
   if ui.is_pressed(:char('n')) { app.skip() }
+  if ui.is_pressed(:char('l')) { app.toggle_last_calls() }
   if ui.is_pressed(:char('q')) { app.is_confirming_quit = true }
   if app.minute_length() is some(length) and ui.every("minute", length) { app.pass_minute() }
 }

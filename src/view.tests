@@ -116,9 +116,9 @@ test "the clock runs only after Space, and stops again" {
   expect game.screen().contains("Day 1 08:10")
 }
 
-test "n skips ahead until an eruption ends or a window runs out" {
+test "with last calls off, n skips ahead until an eruption ends or a window runs out" {
   var game = Game.with_seed(3, 1)
-  expect game.press("--<<<<<<<\r").contains("08:20–08:25")
+  expect game.press("l--<<<<<<<\r").contains("08:20–08:25")
 
   // Cauldron's eruption ends a minute before Abbot's window runs out.
   for (time, chosen) in [("08:25", "▸Cauldron"), ("08:26", "▸Abbot")] {
