@@ -1,6 +1,7 @@
 // The page that explains the game.
 import extra/tui { Frame }
 import ./crowd { gathering_minutes }
+import ./last_calls { warning_minutes }
 import ./season { notice_minutes }
 import ./styles
 
@@ -35,10 +36,17 @@ const sections: List<(Text, List<Text>)> = [
       "them. Look for dips in the traces, and mark them on the survey.",
     ],
   ),
+  (
+    "Forecast",
+    [
+      "◆ goes by the log and your marks, and f centers the draft on it.",
+      "n stops {warning_minutes} minutes before it for a last call. l turns those off.",
+    ],
+  ),
 ]
 
 pub fn draw(edit frame: Frame) {
-  var row = 1
+  var row = 0
   for (heading, lines) in sections {
     frame.put(1, row, heading, styles.strong)
     for line in lines {

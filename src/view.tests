@@ -231,6 +231,14 @@ test "? explains the game" {
   expect game.screen().contains("Press ?") and game.press("?").contains("A geyser erupts when")
 }
 
+test "the hints and the guide explain the forecast and last calls on the smallest screen" {
+  var game = Game.new()
+  lines = game.press("?").lines()
+  expect lines[2].starts_with(" Watch") and lines[12].starts_with(" Forecast  ◆")
+  expect lines[13].ends_with("for a last call. l turns those off.")
+  expect lines[22].contains("  f forecast  ") and lines[22].ends_with("  l last calls")
+}
+
 type Step = key(u8) | wait(u8) | resize(u8, u8)
 
 test "no keys, at any size of screen, change the geysers or a window that has opened" (
