@@ -1,7 +1,7 @@
 # Notes
 
 ## Open questions about the spec
-- Should a last call bring a posted window back as the draft even when it opens in less than 20 minutes? For now it chooses the geyser just as the arrows do: the board's bar and status show the posted window, and the draft is that window moved to the earliest time that notice allows.
+- Should the arrows show a posted window as a last call does? I read "shows that posted window" as including the draft's line, so a last call brings the window back unmoved. Choosing the geyser by hand still gives a draft that's moved to 20 minutes ahead, if the window opens sooner.
 
 ## Rules that must always hold
 1. A geyser erupts when its chamber is full and boiling, and at no other time. Each minute of an eruption takes 7% of its water and heat, which it has to regain. So given the same supply afterward, a longer eruption leaves it longer to wait, and given the same thefts too, no shorter. In a real field those differ from wait to wait, which is meant to blur the rule: of two unequal eruptions at one geyser, the longer leaves the longer wait about 93 times in 100. One that's half as long again always does, unless the spring was robbed after the shorter.
@@ -43,6 +43,7 @@
 - `◆` has the color that its cell would have had, and `▲` and `│` win over it.
 - A rest's last call is the first minute to arrive in which the geyser isn't erupting and its forecast is at most 30 minutes ahead, or past. So a mark that brings a forecast that close calls nobody until the next minute. A geyser that's resting and already that close as the season opens has none in that rest. One that's erupting then has its call in the rest that follows.
 - A last call is spent without a stop if that geyser's window has opened, even in that minute, if the clock is running with Space, or if last calls are off. A geyser that has another stop in that minute gets only that one.
+- At a last call, the draft is the geyser's posted window if it has one, even if that opens too soon for Enter to post it again.
 - A last call's news gives the forecast as it stands when `n` reaches that stop, even if a mark made at an earlier stop of that minute has moved it.
 - The survey can be changed until the season ends, and is scored then, but not if the player leaves early. A mark of the wrong kind is a wrong mark.
 - The rank goes by points per day, and rises at 700, 1400, 2200 and 3200.

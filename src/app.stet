@@ -143,9 +143,14 @@ pub fn App.skip(edit self) {
 
   stop = @stops.remove(0)
   @select(stop.spring)
-  @news = match stop.reason {
-    :needs_window => latest_news(@season, @selected)
-    :last_call => News { text: "{expectation(@season, @selected)} Last call!" }
+  match stop.reason {
+    :needs_window => @news = latest_news(@season, @selected)
+    :last_call => {
+      // The warden is here to check the posted window, so it's shown as it is, however soon it
+      // opens.
+      if @season.stand(@selected).window is some(posted) { @draft = posted }
+      @tell("{expectation(@season, @selected)} Last call!")
+    }
   }
 }
 

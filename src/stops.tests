@@ -218,12 +218,13 @@ test "a geyser whose window runs out at its last call gets only that stop" {
   expect_stop(edit game, "08:45", :bellows, no_window("Bellows"))
 }
 
-test "a last call and f leave the posted window as it is until Enter" {
+test "a last call shows the posted window, which stays until f's draft is posted" {
   var game = Game.with_seed(80)
   game.app.season.post(:ember, Window { opens: at(8, 20), width: :twenty })
   game.press_n()
   expect_stop(edit game, "08:17", :ember, last_call("Ember", "08:47"))
-  expect game.screen().lines()[19].ends_with(" 08:20–08:40")
+  expect game.screen().contains("Posted for Ember: 08:20–08:40")
+  expect game.press("\r").lines()[21] == " Visitors need more notice than that."
   lines = game.press("f").lines()
   expect lines[19].ends_with(" 08:20–08:40") and lines[20].contains("Draft for Ember: 08:37–08:57")
   expect game.press("\r").lines()[19].ends_with(" 08:37–08:57")
