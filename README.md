@@ -43,7 +43,7 @@ A window has to be posted at least 20 minutes before it opens, and shows its day
 When the season ends, each right mark on your survey earns 200, and each wrong one costs 100.
 
 ## What's proved
-The proofs cover the rules of the game and two parts of the interface. They stop short of drawing the screen and reading the keys.
+The proofs cover the rules of the game and some parts of the interface. They stop short of drawing the screen and reading the keys.
 
 **Underground**
 - A resting geyser erupts just when its chamber is full and boiling. An eruption lasts from 4 to 12 minutes, and each takes 7% of the water and of the heat. A chamber regains no more than the ground supplies, which is within 15% of that spring's usual supply, rounded down.
@@ -65,6 +65,12 @@ The proofs cover the rules of the game and two parts of the interface. They stop
 - The rule for trust adds 4 or takes 8, within 20% and 100%. That it's applied once to each window is only tested.
 - A thermometer reads 100° just when its chamber is boiling.
 
+**Forecasts and last calls**
+- Two seasons with the same log, marks and time have the same forecasts, whatever is underground. The forecast's arithmetic is only tested.
+- `f` keeps the draft's width, and centers it on the forecast unless it has to open later to give 20 minutes' notice.
+- Choosing a geyser, centering the draft, marking, going to a stop and turning last calls off or on leave every window as it is. As a minute passes, last call or not, a window comes down only if its geyser erupts or it runs out.
+- A resting geyser's last call is spent in the first minute to arrive with its forecast at most 30 minutes ahead, and no key or forecast brings it back before the geyser erupts. Unless a geyser needs a new window, skipping stops for it only in that minute, so at most once in a rest. That it does stop then, and which geysers need a new window, are only tested.
+
 **The interface**
 - When a geyser finishes erupting while you're skipping ahead, and the season isn't over, the clock pauses and that geyser gets exactly one of that minute's stops. Each further skip selects the next stop, and changes nothing in the season. The news at a stop begins with that geyser's name.
 - The clock stays paused while a stop remains. Only skipping, running the clock and the passing of a minute change the stops.
@@ -75,9 +81,10 @@ The proofs cover the rules of the game and two parts of the interface. They stop
 - That a field has three connections, with at least one of each kind.
 - Trust and the final score, with the survey. src/model.tests compares whole seasons with a plain model of the rules, minute by minute.
 - What the screen says. The log, the dots, the traces, the pools, the steam and the board's eruptions are compared with what the field really did. The board's windows and their days, the news, the report and the rank are tested by examples.
-- That `n` stops for windows that run out, that it makes no needless stop, the order of its stops, and the rest of their news. src/stops.tests compares whole seasons with a plain model, which also checks that the stops change no score or trust.
+- The forecast. src/forecast.tests compares it with a plain model, with any marks and up to the end of a 30-day season. The suggested draft and the board's `◆` are compared with that model too.
+- That `n` stops for windows that run out and for last calls, that it makes no needless stop, the order of its stops, and the rest of their news. src/stops.tests compares whole seasons with a plain model, which also checks that the stops change no score or trust.
 - The keys, and that no key changes the field or a window that has opened.
-- That reading the evidence pays. Three simple wardens play whole seasons in src/balance.tests.
+- That reading the evidence pays. Five simple wardens play whole seasons in src/balance.tests. The one who posts each suggested draft does better with the right marks.
 
 Indexes, arithmetic and the ranges of numbers are checked at run time wherever the compiler can't show that they're safe. The game isn't proved free of panics.
 
@@ -87,6 +94,7 @@ Indexes, arithmetic and the ranges of numbers are checked at run time wherever t
 | springs, chamber, plumbing, field | What happens underground, which knows nothing of the player |
 | surroundings, waits | Proofs about thefts and waits, which aren't part of the built game |
 | window, crowd, stand, survey, notebook, season | The rules of the game |
+| forecast, last_calls | When each geyser is expected, and the warning that it's near |
 | app, view, main | The interface's state, its keys, and starting it |
 | scene, intervals, traces, section, guide, board, report | One part of the screen each |
 | clock, surface, styles | What those parts share |

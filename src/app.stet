@@ -6,7 +6,7 @@ import ./plumbing { Link }
 import ./report
 import ./season { Days, Season, notice_minutes }
 import ./springs { Spring }
-import ./stand { Outcome }
+import ./stand { Outcome, follows }
 import ./window { Width, Window }
 
 // A cell of the board is this many minutes long, and an arrow moves the draft by one cell.
@@ -53,6 +53,9 @@ pub type App {
   // Only moving the clock loses a stop, or adds one.
   claim every method except [skip, toggle_pause, pass_minute] { @stops == old @stops }
 
+  // No key brings back a last call that's spent.
+  claim every method except [pass_minute] { @last_calls.spent == old @last_calls.spent }
+
 pub fn App.new(seed: u32, days: Days) -> App {
   season = Season.new(seed, days)
   App { draft: suggestion(season, :abbot), last_calls: LastCalls.new(season), season }
@@ -71,6 +74,8 @@ fn centered(season: Season, spring: Spring, width: Width) -> Window {
 fn suggestion(season: Season, spring: Spring) -> Window { centered(season, spring, :twenty) }
 
 pub fn App.select(edit self, spring: Spring) {
+  claim identical(@season, old @season)
+
   if spring == @compared { @compared = @selected }
   @selected = spring
   @draft = @season.stand(spring).window else suggestion(@season, spring)
@@ -96,6 +101,14 @@ pub fn App.resize_draft(edit self, steps: Int) {
 }
 
 pub fn App.center_draft(edit self) {
+  claim identical(@season, old @season)
+
+  // It keeps its width and gives enough notice, and is off center only to give that notice.
+  spec middle = (old @season).forecast(old @selected)
+  claim @draft.width == old @draft.width and @draft.opens >= @season.now() + 20
+  claim @draft.opens + @draft.width.minutes / 2 >= middle
+  claim @draft.opens + @draft.width.minutes / 2 == middle or @draft.opens == @season.now() + 20
+
   @draft = centered(@season, @selected, @draft.width)
   @tell(expectation(@season, @selected))
 }
@@ -113,6 +126,9 @@ pub fn App.withdraw(edit self) {
 
 // Changes the mark between the selected and compared springs to water, then heat, then nothing.
 pub fn App.cycle_mark(edit self) {
+  // That may move a forecast, but no window or draft goes with it.
+  claim identical(@season.stands, old @season.stands) and @draft == old @draft
+
   link: Link? = match @season.marks.between(@selected, @compared) {
     none => :water
     some(:water) => :heat
@@ -155,6 +171,8 @@ pub fn App.skip(edit self) {
 }
 
 pub fn App.toggle_last_calls(edit self) {
+  claim identical(@season, old @season)
+
   @last_calls.toggle()
   @tell(if @last_calls.are_on { "Last calls are on." } else { "Last calls are off." })
 }
@@ -187,6 +205,29 @@ pub fn App.pass_minute(edit self) {
     }
   }
 
+  // A geyser's last call stays spent until it erupts.
+  claim every spring: Spring {
+    if (old @last_calls).spent.has(spring) and not @season.field.chamber(spring).is_erupting {
+      @last_calls.spent.has(spring)
+    }
+  }
+
+  // Unless a geyser needs a new window, skipping stops for it only in the minute that spends its
+  // call. So it does that at most once in a rest.
+  claim if old @pace is :skipping and @pace is :paused {
+    every spring in [@selected] + @stops.map(stop => stop.spring) {
+      needs_window((old @season).field, @season, spring)
+        or (@last_calls.spent.has(spring) and not (old @last_calls).spent.has(spring))
+    }
+  }
+
+  // Last call or not, a window stays as it is until its geyser erupts or it runs out.
+  claim every spring: Spring {
+    starts = @season.field.chamber(spring).is_erupting
+      and not (old @season).field.chamber(spring).is_erupting
+    follows((old @season).stand(spring), @season.stand(spring), @season.now(), starts)
+  }
+
   // Where it stops, the news is about that geyser.
   claim if old @pace is :skipping and @pace is :paused and not @season.is_over() {
     @news.text.starts_with(@selected.title)
@@ -215,6 +256,14 @@ fn needing_warden(before: Field, season: Season, calls: [Spring]) -> List<Stop> 
   claim every spring: Spring {
     if before.chamber(spring).is_erupting and not season.field.chamber(spring).is_erupting {
       result.count(stop => stop.spring == spring) == 1
+    }
+  }
+
+  claim every stop in result {
+    if needs_window(before, season, stop.spring) {
+      stop.reason is :needs_window
+    } else {
+      stop.reason is :last_call and calls.has(stop.spring)
     }
   }
 

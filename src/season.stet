@@ -84,6 +84,14 @@ pub fn Season.forecasts(self) -> List<Int> { forecast.from_log(@notebook.logs, @
 
 pub fn Season.forecast(self, spring: Spring) -> Int { @forecasts()[Int(spring)] }
 
+// Whatever is underground, the same log and the same marks give the same forecasts.
+pub proof fn forecasts_give_nothing_away(one: Season, other: Season) {
+  require one.notebook.logs == other.notebook.logs
+  require one.marks == other.marks and one.now() == other.now()
+
+  claim one.forecasts() == other.forecasts()
+}
+
 // Returns the result of a geyser's latest window, if it was decided in that minute.
 pub fn Season.outcome_at(self, spring: Spring, minute: Size) -> Outcome? {
   outcome = try @stand(spring).outcomes.last()
