@@ -1,7 +1,7 @@
 # Notes
 
 ## Open questions about the spec
-- Should the arrows show a posted window as a last call does? I read "shows that posted window" as including the draft's line, so a last call brings the window back unmoved. Choosing the geyser by hand still gives a draft that's moved to 20 minutes ahead, if the window opens sooner.
+- Should the prizes be spread out, so that the bonus is always paid in full? A prize and a full crowd already reach the next narrower prize, so the whole bonus would break rule 5, which SPEC.md gives too: a 10-minute window could earn 60 + 40 + 15 = 115, and a 5-minute one just 100. I kept the rule, and cut the bonus where it would pass that prize. So a big crowd leaves less of it, and a full one leaves none, except at 5 minutes wide.
 
 ## Rules that must always hold
 1. A geyser erupts when its chamber is full and boiling, and at no other time. Each minute of an eruption takes 7% of its water and heat, which it has to regain. So given the same supply afterward, a longer eruption leaves it longer to wait, and given the same thefts too, no shorter. In a real field those differ from wait to wait, which is meant to blur the rule: of two unequal eruptions at one geyser, the longer leaves the longer wait about 93 times in 100. One that's half as long again always does, unless the spring was robbed after the shorter.
@@ -17,6 +17,8 @@
 11. A forecast knows only what's been logged and what I've marked. It never gives away the real connections, or anything else underground.
 12. Forecasts and last calls never post, move or take down a window.
 13. `n` makes at most one last call in each rest.
+14. A window has its `★` just if it has stood unchanged since at least 60 minutes before it opens.
+15. A window earns no bonus unless it has its `★` and comes true, and never earns it twice.
 
 ## Other rules
 - The notebook has two days of records when the season opens, at 08:00 on day 1. A season lasts from 1 to 30 days, and the park never closes.
@@ -26,12 +28,15 @@
 - The ground's supply of water, heat and steam changes every 45 minutes, by the seed alone. Water and heat each stay within 15% of that spring's usual supply, rounded down.
 - A field has three connections, at least one of each kind. Each runs both ways, and no spring has two of one kind. In each minute of an eruption, a connected spring loses 1.75% of a full store of what they share, which the thief doesn't gain. A spring isn't robbed while it's erupting itself.
 - A window is for the geyser's next eruption, and includes both of its end minutes. An eruption before it opens spoils it.
-- A window needs 20 minutes' notice, whether it's new or changed. Until it opens, changing it or taking it down costs nothing, and its visitors stay while their patience lasts.
+- A window needs 20 minutes' notice, whether it's new or changed. Until it opens, changing it or taking it down costs no points or trust, and its visitors stay while their patience lasts.
+- Moving or resizing a posted window makes a new one, whose notice counts from that minute. So does posting it again after it was taken down or spoiled, even in the same minute. Posting the very window that's on the sign keeps its notice, and so does a refused post.
+- A correct window with a `★` earns a bonus of 25, 15, 8, 5, 2 or 1, from the narrowest to the widest, but only as much of it as keeps its points within the next narrower prize. That cuts it with more than 25, 17, 10, 8 or 5 visitors, from 10 minutes wide to 60. The bonus is part of the window's points wherever they're shown, and the draft's line leaves it out.
 - Visitors arrive during the 45 minutes before a window opens, and each waits from 50 to 69 minutes. Those who see an eruption start leave when it's over. Any who come during it, for the next window, stay.
 - Trust is the share of a full crowd that comes. It starts at 60%, gains 4 for a correct window and loses 8 for a wrong one, and stays between 20% and 100%. A wrong window costs no points.
 - Nobody joins a crowd that already has its window's share, even if it gathered for an earlier window or when trust was higher.
 - A window can be any distance ahead, but has to open before the season ends. One that's still undecided then counts for nothing.
 - A window or draft that opens on a later day than the clock shows has that day before its times, in the board's status, the draft's line and the news of its posting. One that opens today, or opened yesterday, has just its times. News isn't reworded once it's shown, so it keeps its day past midnight.
+- A status with both a two-digit day and a `★` starts a column early, in the gap after the timeline, so that all of it is in view.
 - Choosing a geyser, posting, taking down, marking, turning pages, `f` and `l` neither lose nor add one of this minute's stops of `n`. Space drops the stops that remain, even if it's pressed again before a minute has passed, and so does the season's end.
 - While the clock is moving, the news tells of the latest eruption to start or window to run out, and of the easternmost if there are several in a minute.
 - A rest runs from the first minute after an eruption up to, but not including, the next one's first. An eruption under way counts as ending with this minute. A geyser's partners are the springs that are marked, now, as sharing with it.
