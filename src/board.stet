@@ -39,7 +39,9 @@ pub fn draw(edit frame: Frame, app: App) {
     row = 1 + Int(spring)
     styles.put_name(edit frame, row, spring, app.selected)
     (text, style) = status(app, spring)
-    frame.put(name_columns + columns + 1, row, text, style)
+
+    // A two-digit day and a star together need the gap after the timeline too.
+    frame.put(min(name_columns + columns + 1, frame.columns - text.char_count()), row, text, style)
   }
 
   frame.put(1, rows - 1, describe_draft(app), styles.draft)
@@ -79,8 +81,9 @@ fn status(app: App, spring: Spring) -> (Text, Style) {
   stand = app.season.stand(spring)
   if stand.window is some(posted) {
     span = clock.span(posted, app.season.now())
-    if posted.has_opened(app.season.now()) { return ("{span} OPEN", styles.good) }
-    return (span, posted_style)
+    star = if stand.has_good_notice { " ★" } else { "" }
+    if posted.has_opened(app.season.now()) { return ("{span} OPEN{star}", styles.good) }
+    return ("{span}{star}", posted_style)
   }
 
   outcome = stand.outcomes.last() else return ("no window", styles.plain)

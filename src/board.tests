@@ -38,7 +38,12 @@ fn at(hour: Int, minute: Int) -> Int { 2 * 1440 + hour * 60 + minute }
 test "a window says OPEN from the minute that it opens until it's decided" {
   var app = game_with_window(11, 25)
   while app.season.now() < at(11, 38) {
-    expected: Text = if app.season.now() < at(11, 25) { "11:25–11:45" } else { "11:25–11:45 OPEN" }
+    expected: Text = if app.season.now() < at(11, 25) {
+      "11:25–11:45 ★"
+    } else {
+      "11:25–11:45 OPEN ★"
+    }
+
     expect Spring.all.map(spring => status_of(app, spring))
       == [expected, "no window", "no window", "no window", "no window"]
     app.pass_minute()
@@ -111,7 +116,7 @@ test "the board shows the latest window's result, and not an earlier one's" {
   app.run_until(at(9, 0))
   expect status_of(app, :abbot) == "no window  ✗ late"
   app.season.post(:abbot, Window { opens: at(11, 38), width: :five })
-  expect status_of(app, :abbot) == "11:38–11:43"
+  expect status_of(app, :abbot) == "11:38–11:43 ★"
   app.run_until(at(12, 0))
   expect status_of(app, :abbot) == "no window  ✓ +126"
 }

@@ -17,6 +17,8 @@ data Model {
   history: History,
   now: Int = first_minute,
   windows: [Window?; 5] = [none; 5],
+  // The minute since which each sign has stood unchanged.
+  changed_at: [Int; 5] = [first_minute; 5],
   trust: Int = 60,
   earned: Int = 0,
   // By the western spring's place, and then the eastern one's.
@@ -26,8 +28,13 @@ data Model {
 fn Model.set_window(edit self, spring: Spring, window: Window?) -> Bool {
   if @windows[Int(spring)] is some(posted) and posted.opens <= @now { return false }
   if window is some(next) and (next.opens - @now < 20 or next.opens >= last_minute) { return false }
+  if window != @windows[Int(spring)] { @changed_at[Int(spring)] = @now }
   @windows[Int(spring)] = window
   true
+}
+
+fn Model.has_star(self, spring: Spring) -> Bool {
+  @windows[Int(spring)] is some(posted) and @changed_at[Int(spring)] <= posted.opens - 60
 }
 
 fn Model.pass_minute(edit self, crowds: [Size]) {
@@ -93,6 +100,7 @@ fn wait_in_both(edit season: Season, edit model: Model, minutes: Int) {
 fn expect_agreement(season: Season, model: Model) {
   expect season.now() == model.now and season.is_over() == (model.now == last_minute)
   expect season.stands.map(stand => stand.window) == model.windows[..]
+  expect Spring.all.all(spring => season.stand(spring).has_good_notice == model.has_star(spring))
   expect season.trust == model.trust and season.points() == model.score()
 }
 
@@ -100,6 +108,7 @@ type Move =
   | aim_at_all(Aim, Width)
   | aim(Spring, Aim, Width)
   | post(Spring, u8, Width)
+  | post_again(Spring)
   | withdraw(Spring)
   | mark(Spring, Spring, Link?)
   | wait(u8)
@@ -116,6 +125,9 @@ fn play_both(seed: u32, moves: [Move]) -> Model {
       }
       :post(spring, lead, width) => {
         post_in_both(edit season, edit model, spring, Window { opens: model.now + lead, width })
+      }
+      :post_again(spring) => {
+        post_in_both(edit season, edit model, spring, copy model.windows[Int(spring)])
       }
       :withdraw(spring) => post_in_both(edit season, edit model, spring, none)
       :mark(one, other, link) => if one != other {

@@ -2,11 +2,16 @@
 import ./crowd { Crowd, Trust }
 import ./window { Verdict, Window, points }
 
+// A window has good notice if it's posted at least this long before it opens.
+pub const good_notice_minutes = 60
+
 // How a window turned out, and the minute at which that became known.
 pub data Outcome { window: Window, verdict: Verdict, at: Size, visitors: Size, points: Size }
 
 pub type Stand {
   pub readonly window: Window? = none,
+  // Whether the window on the sign has good notice, which the board shows as a star.
+  pub readonly has_good_notice: Bool = false,
   pub readonly crowd: Crowd,
   // The visitors who were here when the latest eruption began. They leave when it's over.
   pub readonly audience: Size = 0,
@@ -51,7 +56,10 @@ pub fn Stand.is_locked(self, now: Size) -> Bool {
 pub fn Stand.set_window(edit self, window: Window?, now: Size) {
   proved require not @is_locked(now)
 
+  // The window that's already on the sign keeps the notice that it had.
+  if window == @window { return }
   @window = window
+  @has_good_notice = window is some(posted) and posted.opens - now >= good_notice_minutes
 }
 
 // Returns the window's verdict if this minute decides it, in which case it comes off the sign.
@@ -87,6 +95,7 @@ fn Stand.settle(edit self, now: Size, eruption_starts: Bool) -> Verdict? {
   @outcomes.push(Outcome { window, verdict, at: now, visitors, points: earned })
   @points += earned
   @window = none
+  @has_good_notice = false
   verdict
 }
 

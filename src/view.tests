@@ -91,7 +91,7 @@ test "a window that opens tomorrow has its day in the draft's line, the status a
   expect game.press(right.repeat(2)).lines()[20] == " Draft for Abbot: Day 2 00:05–00:25 {worth}"
   lines = game.press("\r").lines()
   expect lines[20] == " Posted for Abbot: Day 2 00:05–00:25 {worth}"
-  expect lines[15].starts_with("▸Abbot") and lines[15].ends_with(" Day 2 00:05–00:25")
+  expect lines[15].starts_with("▸Abbot") and lines[15].ends_with(" Day 2 00:05–00:25 ★")
   expect lines[21] == " The sign at Abbot says: next eruption expected at Day 2 00:05–00:25."
 }
 
@@ -102,7 +102,7 @@ test "the last day of the longest season fits the smallest screen, with the long
   game.app.draft = Window { opens: game.app.season.last_minute - 60, width }
   lines = game.press("\r").lines()
   span = "Day 31 07:00–{clock.time_of_day(7 * 60 + width.minutes)}"
-  expect lines[17].ends_with(span) and lines[21].ends_with("{span}.")
+  expect lines[17].ends_with("{span} ★") and lines[21].ends_with("{span}.")
   expect lines[20].starts_with(" Posted for Cauldron: {span}") and lines[20].ends_with(" in tips")
 }
 

@@ -1,0 +1,107 @@
+// Good notice, as the warden sees it. With seed 80, Abbot erupts at 09:09 and Cauldron at 09:25.
+import ./game { Game }
+import ./season { minutes_per_day }
+import ./springs { Spring }
+import ./window { Width, Window }
+
+fn at(hour: Int, minute: Int) -> Int { 2 * minutes_per_day + hour * 60 + minute }
+
+fn post(edit game: Game, spring: Spring, opens: Int, width: Width = :twenty) {
+  game.app.select(spring)
+  game.app.draft = Window { opens, width }
+  _ = game.press("\r")
+}
+
+fn game_with_window(spring: Spring, opens: Int, width: Width = :twenty) -> Game {
+  var game = Game.with_seed(80)
+  post(edit game, spring, opens, width)
+  game
+}
+
+fn run_until(edit game: Game, minute: Int) {
+  while game.app.season.now() < minute { game.app.pass_minute() }
+}
+
+// Presses n until it stops in that minute.
+fn skip_to(edit game: Game, minute: Int) {
+  while game.app.season.now() < minute { game.press_n() }
+  expect game.app.season.now() == minute
+}
+
+fn board_row(edit game: Game, spring: Spring) -> List<Char> {
+  game.screen().lines()[15 + Int(spring)].char_list()
+}
+
+fn status(edit game: Game, spring: Spring) -> Text {
+  board_row(edit game, spring)[61..].map(cell => "{cell}").join("")
+}
+
+test "a window that's posted 60 minutes ahead has a star, before it opens and after" {
+  var game = game_with_window(:abbot, at(9, 0))
+  expect status(edit game, :abbot) == "09:00–09:20 ★"
+  run_until(edit game, at(8, 59))
+  expect status(edit game, :abbot) == "09:00–09:20 ★"
+  run_until(edit game, at(9, 0))
+  expect status(edit game, :abbot) == "09:00–09:20 OPEN ★"
+}
+
+test "59 minutes isn't good notice" {
+  var game = game_with_window(:abbot, at(8, 59))
+  expect status(edit game, :abbot) == "08:59–09:19"
+}
+
+test "at a last call, the star stays just if the sign is never changed" {
+  (keys, sign) = each(
+    ("\r", "09:00–09:20 ★"),
+    (".", "09:00–09:20 ★"),
+    (".\r", "09:01–09:21"),
+    (".\r,\r", "09:00–09:20"),
+    ("x\r", "09:00–09:20"),
+    ("+\r", "09:00–09:30"),
+  )
+  var game = game_with_window(:abbot, at(9, 0))
+  skip_to(edit game, at(8, 40))
+  _ = game.press(keys)
+  expect status(edit game, :abbot) == sign
+}
+
+test "a refused post leaves the star" {
+  var game = game_with_window(:abbot, at(9, 0))
+  (now, opens, refusal, sign) = each(
+    (at(8, 41), at(9, 0), "Visitors need more notice than that.", "09:00–09:20 ★"),
+    (at(8, 41), at(8, 50), "Visitors need more notice than that.", "09:00–09:20 ★"),
+    (at(8, 41), at(56, 0), "The season will be over by then.", "09:00–09:20 ★"),
+    (at(9, 0), at(9, 30), "That window has opened, and can't be changed.", "09:00–09:20 OPEN ★"),
+  )
+  run_until(edit game, now)
+  post(edit game, :abbot, opens)
+  expect game.app.news.text == refusal and status(edit game, :abbot) == sign
+}
+
+test "a window that's changed in good time has a star of its own" {
+  var game = game_with_window(:cauldron, at(10, 0))
+  skip_to(edit game, at(8, 6))
+  post(edit game, :cauldron, at(9, 23))
+  expect status(edit game, :cauldron) == "09:23–09:43 ★"
+}
+
+test "a window that's spoiled and posted again has only its new notice" {
+  var game = game_with_window(:abbot, at(10, 0))
+  skip_to(edit game, at(9, 21))
+  post(edit game, :abbot, at(10, 0))
+  expect status(edit game, :abbot) == "10:00–10:20"
+}
+
+test "tomorrow's window has its day and its star in view" {
+  var game = Game.with_seed(11)
+  skip_to(edit game, at(22, 28))
+  _ = game.press("\r")
+  expect status(edit game, :cauldron) == "Day 2 03:48–04:08 ★"
+}
+
+test "a two-digit day leaves the star in view, and covers none of the timeline" {
+  var game = Game.with_seed(80, 30)
+  timeline = board_row(edit game, :ember)[..60].map(cell => "{cell}").join("")
+  game.app.season.post(:ember, Window { opens: at(9 * 24, 0), width: :twenty })
+  expect game.screen().lines()[19] == "{timeline}Day 10 00:00–00:20 ★"
+}
