@@ -83,8 +83,8 @@ test "the board and the news say how a window turned out" {
       11,
       38,
       at(11, 38),
-      "no window  ✓ +50",
-      "Abbot erupts on time, in front of 15 visitors! +50",
+      "no window  ✓ +58",
+      "Abbot erupts on time, in front of 15 visitors! +58",
       Tone.good,
     ),
     (
@@ -118,7 +118,7 @@ test "the board shows the latest window's result, and not an earlier one's" {
   app.season.post(:abbot, Window { opens: at(11, 38), width: :five })
   expect status_of(app, :abbot) == "11:38–11:43 ★"
   app.run_until(at(12, 0))
-  expect status_of(app, :abbot) == "no window  ✓ +126"
+  expect status_of(app, :abbot) == "no window  ✓ +151"
 }
 
 test "the window and the draft lie under their times" {

@@ -12,6 +12,7 @@ const last_minute = first_minute + 1440
 const minutes_wide = [5, 10, 20, 30, 45, 60]
 const prizes = [100, 60, 35, 20, 10, 4]
 const most_in_tips = [50, 40, 25, 15, 10, 6]
+const bonuses = [25, 15, 8, 5, 2, 1]
 
 data Model {
   history: History,
@@ -44,12 +45,21 @@ fn Model.pass_minute(edit self, crowds: [Size]) {
     width = Int(window.width)
     has_run_out = @now > window.opens + minutes_wide[width]
     if not has_run_out and not @history.starts_at(spring, @now) { continue }
+    had_star = @has_star(spring)
     @windows[at] = none
     if has_run_out or @now < window.opens {
       @trust = max(@trust - 8, 20)
     } else {
       @trust = min(@trust + 4, 100)
-      @earned += prizes[width] + min(crowds[at], most_in_tips[width])
+      usual = prizes[width] + min(crowds[at], most_in_tips[width])
+      @earned += usual
+      if had_star {
+        @earned += if width == 0 {
+          bonuses[0]
+        } else {
+          min(bonuses[width], prizes[width - 1] - usual)
+        }
+      }
     }
   }
 }

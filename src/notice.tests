@@ -36,6 +36,13 @@ fn status(edit game: Game, spring: Spring) -> Text {
   board_row(edit game, spring)[61..].map(cell => "{cell}").join("")
 }
 
+// Returns the visitors and the score, once that geyser's window has been decided.
+fn earnings(edit game: Game, spring: Spring) -> (Int, Int) {
+  while game.app.season.stand(spring).window is not none { game.press_n() }
+  outcome = game.app.season.stand(spring).outcomes.last() else panic("it had no window")
+  (outcome.visitors, game.app.season.points())
+}
+
 test "a window that's posted 60 minutes ahead has a star, before it opens and after" {
   var game = game_with_window(:abbot, at(9, 0))
   expect status(edit game, :abbot) == "09:00–09:20 ★"
@@ -45,24 +52,61 @@ test "a window that's posted 60 minutes ahead has a star, before it opens and af
   expect status(edit game, :abbot) == "09:00–09:20 OPEN ★"
 }
 
+test "the bonus is in the news, the board, the score and the report, and not the draft's line" {
+  var game = game_with_window(:abbot, at(9, 0))
+  expect game.screen().lines()[20].ends_with("09:00–09:20 (20 min), worth 35 and up to 25 in tips")
+  skip_to(edit game, at(9, 21))
+  lines = game.screen().lines()
+  expect lines[21] == " Abbot erupts on time, in front of 14 visitors! +57"
+  expect lines[0].ends_with("Trust 64%  Score 57")
+  expect status(edit game, :abbot) == "no window  ✓ +57"
+  run_until(edit game, game.app.season.last_minute)
+  expect game.screen().contains("Abbot        57 points   1 of 1 window came true, for 14 visitors")
+}
+
+test "each width has its own bonus" {
+  (width, visitors, points) = each(
+    (Width.five, 30, 155),
+    (Width.ten, 24, 99),
+    (Width.twenty, 15, 58),
+    (Width.thirty, 9, 34),
+    (Width.forty_five, 6, 18),
+    (Width.sixty, 3, 8),
+  )
+  var game = game_with_window(:cauldron, at(9, 23), width)
+  expect earnings(edit game, :cauldron) == (visitors, points)
+}
+
+test "a wrong window earns nothing for its star" {
+  var game = game_with_window(:abbot, at(9, 10))
+  expect status(edit game, :abbot) == "09:10–09:30 ★"
+  skip_to(edit game, at(9, 21))
+  lines = game.screen().lines()
+  expect lines[21] == " Abbot erupts 1 minute before its window."
+  expect lines[0].ends_with("Trust 52%  Score 0")
+  expect status(edit game, :abbot) == "no window  ✗ early"
+}
+
 test "59 minutes isn't good notice" {
   var game = game_with_window(:abbot, at(8, 59))
   expect status(edit game, :abbot) == "08:59–09:19"
+  expect earnings(edit game, :abbot) == (14, 49)
 }
 
-test "at a last call, the star stays just if the sign is never changed" {
-  (keys, sign) = each(
-    ("\r", "09:00–09:20 ★"),
-    (".", "09:00–09:20 ★"),
-    (".\r", "09:01–09:21"),
-    (".\r,\r", "09:00–09:20"),
-    ("x\r", "09:00–09:20"),
-    ("+\r", "09:00–09:30"),
+test "at a last call, the star and the bonus stay just if the sign is never changed" {
+  (keys, sign, points) = each(
+    ("\r", "09:00–09:20 ★", 57),
+    (".", "09:00–09:20 ★", 57),
+    (".\r", "09:01–09:21", 49),
+    (".\r,\r", "09:00–09:20", 49),
+    ("x\r", "09:00–09:20", 49),
+    ("+\r", "09:00–09:30", 28),
   )
   var game = game_with_window(:abbot, at(9, 0))
   skip_to(edit game, at(8, 40))
   _ = game.press(keys)
   expect status(edit game, :abbot) == sign
+  expect earnings(edit game, :abbot).1 == points
 }
 
 test "a refused post leaves the star" {
@@ -83,6 +127,7 @@ test "a window that's changed in good time has a star of its own" {
   skip_to(edit game, at(8, 6))
   post(edit game, :cauldron, at(9, 23))
   expect status(edit game, :cauldron) == "09:23–09:43 ★"
+  expect earnings(edit game, :cauldron) == (15, 58)
 }
 
 test "a window that's spoiled and posted again has only its new notice" {

@@ -6,8 +6,8 @@ import ./stand { Stand }
 import ./styles
 import ./survey
 
-// The simple wardens in balance.tests make about 550, 950 and 2100 a day from the notebook alone.
-// Posting each suggested draft makes about 1000, or 1300 with the right marks.
+// The simple wardens in balance.tests make about 600, 1100 and 2100 a day from the notebook alone.
+// Posting each suggested draft makes about 1200, or 1450 with the right marks.
 table rank(points_per_day: Int) -> Str {
   ..=699      => "Summer volunteer"
   700..=1399  => "Trail guide"

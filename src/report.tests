@@ -18,7 +18,7 @@ fn season_with_about(points: Int, days: Days) -> Season {
   var season = Season.new(1, days)
   while not season.is_over() {
     for spring in Spring.all {
-      to_come = 150 * season.stands.count(stand => stand.window is not none)
+      to_come = 175 * season.stands.count(stand => stand.window is not none)
       if season.points() + to_come >= points or season.stand(spring).window is not none { continue }
       season.post(spring, Window { opens: next_start(season, spring), width: :five }) catch _ {}
     }
@@ -39,7 +39,7 @@ test "the rank goes by points per day, however long the season" {
     (2900, 30, "Summer volunteer"),
   )
   season = season_with_about(points, days)
-  expect points <= season.points() < points + 150
+  expect points <= season.points() < points + 175
   expect summary(season) == "The season is over, with {season.points()} points. Your rank: {title}."
 }
 
@@ -48,7 +48,7 @@ test "leaving early earns no rank, and nothing for the survey" {
   season.mark(:abbot, :dervish, :water)
   season.post(:abbot, Window { opens: next_start(season, :abbot), width: :five })
   while season.now() < season.last_minute - 1 { season.pass_minute() }
-  expect summary(season) == "You left early, with 130 points."
+  expect summary(season) == "You left early, with 155 points."
 }
 
 test "the report counts every decided window, and only the correct ones' visitors" {
@@ -69,8 +69,8 @@ test "the report counts every decided window, and only the correct ones' visitor
   // Trust was 60% and then 56%, so 30 visitors came and then 28.
   expect frame.text().lines()[4..] == [
     " Dervish       0 points   0 of 0 windows came true, for 0 visitors",
-    " Ember       258 points   2 of 3 windows came true, for 58 visitors",
+    " Ember       308 points   2 of 3 windows came true, for 58 visitors",
     " Survey     -100 points",
   ]
-  expect summary(season) == "The season is over, with 158 points. Your rank: Summer volunteer."
+  expect summary(season) == "The season is over, with 208 points. Your rank: Summer volunteer."
 }

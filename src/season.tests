@@ -52,7 +52,7 @@ test "of the windows around one eruption, the narrower always scores more" {
     season.points()
   })
 
-  expect scores == [130, 84, 50, 29, 16, 7]
+  expect scores == [155, 99, 58, 34, 18, 8]
 }
 
 test "trust rises with a correct window, and falls with a wrong one" {

@@ -91,7 +91,7 @@ fn Stand.settle(edit self, now: Size, eruption_starts: Bool) -> Verdict? {
   window = try @window
   verdict = try window.verdict(now, eruption_starts)
   visitors = @crowd.size()
-  earned = if verdict is :correct { points(window.width, visitors) } else { 0 }
+  earned = if verdict is :correct { points(window.width, visitors, @has_good_notice) } else { 0 }
   @outcomes.push(Outcome { window, verdict, at: now, visitors, points: earned })
   @points += earned
   @window = none
@@ -106,7 +106,12 @@ pub spec fn follows(before: Stand, after: Stand, now: Int, eruption_starts: Bool
   closes = posted.opens + posted.width.minutes
   is_decided = eruption_starts or now > closes
   is_correct = eruption_starts and posted.opens <= now <= closes
-  pay = if is_correct { points(posted.width, before.crowd.size()) } else { 0 }
+  pay = if is_correct {
+    points(posted.width, before.crowd.size(), before.has_good_notice)
+  } else {
+    0
+  }
+
   after.points == before.points + pay
     and if is_decided { after.window is none } else { after.window == some(posted) }
 }

@@ -1,10 +1,10 @@
 const posted = Window { opens: 100, width: :twenty }
 
-// Runs a stand with that window for 200 minutes, in which the geyser erupts at these times.
-fn after_eruptions(starts: [Int]) -> Stand {
+// Runs a stand with that window until minute 200, while the geyser erupts at these times.
+fn after_eruptions(starts: [Int], posted_at: Size = 0) -> Stand {
   var stand = Stand.new()
-  stand.set_window(posted, 0)
-  for now in 1..200 { _ = stand.pass_minute(now, starts.has(now), 100) }
+  stand.set_window(posted, posted_at)
+  for now in posted_at + 1..200 { _ = stand.pass_minute(now, starts.has(now), 100) }
   stand
 }
 
@@ -27,5 +27,24 @@ test "a window that runs out earns nothing" {
 }
 
 test "visitors who have wandered off don't tip" {
-  expect 35 < after_eruptions([120]).points < after_eruptions([100]).points
+  expect 35
+    < after_eruptions([120], posted_at: 50).points
+    < after_eruptions([100], posted_at: 50).points
+}
+
+test "a big crowd leaves room for part of the bonus, which is paid once" {
+  starts = [120, 120 + each(1..30)]
+  expect after_eruptions(starts, posted_at: 50).points == 56
+  expect after_eruptions(starts).points == 60
+}
+
+test "good notice and a full crowd don't beat a narrower window that has neither" {
+  var wide = Stand.new(), narrow = Stand.new()
+  wide.set_window(Window { opens: 100, width: :ten }, 0)
+  for now in 1..=100 { _ = wide.pass_minute(now, now == 100, 100) }
+  narrow.set_window(Window { opens: 100, width: :five }, 80)
+  for now in 81..=100 { _ = narrow.pass_minute(now, now == 100, 20) }
+
+  // With all of its bonus, the wider one would have 115.
+  expect (wide.audience, wide.points) == (40, 100) and (narrow.audience, narrow.points) == (5, 105)
 }

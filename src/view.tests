@@ -50,7 +50,7 @@ test "the header shows the trust and the score" {
   game.app.draft = Window { opens: next_start(game.app.season, :abbot), width: :five }
   game.app.post()
   while game.app.season.stand(:abbot).window is not none { game.app.pass_minute() }
-  expect game.screen().lines()[0].ends_with("Trust 64%  Score 130")
+  expect game.screen().lines()[0].ends_with("Trust 64%  Score 155")
 }
 
 test "holding Enter while the clock runs draws no more visitors than trust allows" {

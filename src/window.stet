@@ -1,36 +1,46 @@
 // A prediction, and what it's worth if it comes true.
 
 // A correct window earns its prize, and a point from each visitor who stayed, up to `draw` of them.
-// A prize and a full crowd together never pass the next narrower prize.
-pub table Width | minutes: Size | prize: Size | draw: Size {
-  five          | 5             | 100         | 50
-  ten           | 10            | 60          | 40
-  twenty        | 20            | 35          | 25
-  thirty        | 30            | 20          | 15
-  forty_five    | 45            | 10          | 10
-  sixty         | 60            | 4           | 6
+// A prize and a full crowd together never pass the next narrower prize. Good notice adds the bonus.
+pub table Width | minutes: Size | prize: Size | draw: Size | bonus: Size {
+  five          | 5             | 100         | 50         | 25
+  ten           | 10            | 60          | 40         | 15
+  twenty        | 20            | 35          | 25         | 8
+  thirty        | 30            | 20          | 15         | 5
+  forty_five    | 45            | 10          | 10         | 2
+  sixty         | 60            | 4           | 6          | 1
 }
 
 // Returns the width that's this many steps wider, or none if there's no such width.
 pub fn Width.stepped(self, steps: Int) -> Width? { Width.all.get(Int(self) + steps) }
 
-pub fn points(width: Width, visitors: Size) -> Size {
+pub fn points(width: Width, visitors: Size, has_good_notice: Bool) -> Size {
   claim result > 0
-  claim result == width.prize + if visitors < width.draw { visitors } else { width.draw }
+  claim if not has_good_notice {
+    result == width.prize + if visitors < width.draw { visitors } else { width.draw }
+  }
 
-  width.prize + min(visitors, width.draw)
+  bonus = if has_good_notice { width.bonus } else { 0 }
+  total = width.prize + min(visitors, width.draw) + bonus
+
+  // The bonus stops at the next narrower prize, or a wider window could beat a narrower one.
+  narrower = width.stepped(-1) else return total
+  min(total, narrower.prize)
 }
 
-// A narrower correct window scores at least as much as a wider one, whatever crowds they drew.
+// A narrower correct window scores at least as much as a wider one, whatever crowds they drew and
+// whatever notice they gave.
 pub proof fn narrower_scores_at_least_as_much(
   narrow: Width,
   wide: Width,
   narrow_crowd: Size,
   wide_crowd: Size,
+  narrow_has_notice: Bool,
+  wide_has_notice: Bool,
 ) {
   require narrow.minutes < wide.minutes
 
-  claim points(narrow, narrow_crowd) >= points(wide, wide_crowd)
+  claim points(narrow, narrow_crowd, narrow_has_notice) >= points(wide, wide_crowd, wide_has_notice)
 }
 
 // It includes both the minute that it opens and the minute that it closes.
@@ -50,10 +60,13 @@ pub fn Window.verdict(self, now: Size, eruption_starts: Bool) -> Verdict? {
   if @has_opened(now) { :correct } else { :early }
 }
 
-expect points(:ten, 0) == 60 and points(:ten, 12) == 72 and points(:ten, 500) == 100
+expect [0, 12, 500].map(visitors => points(:ten, visitors, false)) == [60, 72, 100]
 expect Width.all.map(width => width.minutes) == [5, 10, 20, 30, 45, 60]
-expect Width.all.map(width => points(width, 0)) == [100, 60, 35, 20, 10, 4]
-expect Width.all.map(width => points(width, 99)) == [150, 100, 60, 35, 20, 10]
+expect Width.all.map(width => points(width, 0, false)) == [100, 60, 35, 20, 10, 4]
+expect Width.all.map(width => points(width, 99, false)) == [150, 100, 60, 35, 20, 10]
+expect Width.all.map(width => points(width, 0, true)) == [125, 75, 43, 25, 12, 5]
+expect Width.all.map(width => points(width, 99, true)) == [175, 100, 60, 35, 20, 10]
+expect [24, 25, 26].map(visitors => points(:ten, visitors, true)) == [99, 100, 100]
 expect Width.five.stepped(-1) is none and Width.five.stepped(1) == :ten
 
 test "both ends of a window count" {
