@@ -39,6 +39,9 @@ A window has to be posted at least 20 minutes before it opens, and shows its day
 |-|-|-|-|-|-|-|
 | Prize | 100 | 60 | 35 | 20 | 10 | 4 |
 | Most in tips | 50 | 40 | 25 | 15 | 10 | 6 |
+| Bonus for a `★` | 25 | 15 | 8 | 5 | 2 | 1 |
+
+A window that's posted at least 60 minutes before it opens has *good notice*, and a `★` on the board. If it comes true, it earns the bonus too. Moving it, resizing it or taking it down starts its notice afresh, but posting the very same window doesn't. The bonus never takes a window past the next narrower prize, so a big crowd leaves less of it, and a full one leaves none except at 5 minutes wide.
 
 When the season ends, each right mark on your survey earns 200, and each wrong one costs 100.
 

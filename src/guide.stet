@@ -3,6 +3,7 @@ import extra/tui { Frame }
 import ./crowd { gathering_minutes }
 import ./last_calls { warning_minutes }
 import ./season { notice_minutes }
+import ./stand { good_notice_minutes }
 import ./styles
 
 const sections: List<(Text, List<Text>)> = [
@@ -10,8 +11,7 @@ const sections: List<(Text, List<Text>)> = [
     "Watch",
     [
       "A geyser erupts when its pool is at the brim and it reaches 100°.",
-      "A long eruption drains it further, so the next one comes later.",
-      "Thick steam means that the coming eruption will be a long one.",
+      "Thick steam foretells a long eruption, which delays the next one.",
     ],
   ),
   (
@@ -19,6 +19,7 @@ const sections: List<(Text, List<Text>)> = [
     [
       "Say when each will next start, at least {notice_minutes} minutes ahead. Narrower",
       "pays more. You can change a window until it opens, but not after.",
+      "Post {good_notice_minutes} minutes ahead and stand by it for a ★: a bonus if it's right.",
       "Besides ←→, the keys , . move it a minute and < > half an hour.",
     ],
   ),

@@ -150,3 +150,9 @@ test "a two-digit day leaves the star in view, and covers none of the timeline" 
   game.app.season.post(:ember, Window { opens: at(9 * 24, 0), width: :twenty })
   expect game.screen().lines()[19] == "{timeline}Day 10 00:00–00:20 ★"
 }
+
+test "How to play explains the star on the smallest screen" {
+  var game = Game.with_seed(80)
+  words = "Post 60 minutes ahead and stand by it for a ★: a bonus if it's right."
+  expect game.press("?").contains(words)
+}
