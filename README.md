@@ -57,8 +57,10 @@ The proofs cover the rules of the game and some parts of the interface. They sto
 **Windows**
 - A window that has opened stays as it is until the geyser erupts or the window runs out. Until it opens it can be taken down, or replaced by any that gives enough notice and opens within the season.
 - Posting a window or taking one down leaves the other geysers' windows alone, and costs no points, trust or visitors.
-- A window pays just when the eruption starts inside it, and only once. It pays its prize and its tips, and until the season ends the score is just the sum of those.
-- A narrower correct window scores at least as much as a wider one, whatever crowds they drew.
+- A window pays just when the eruption starts inside it, and only once. It pays its prize, its tips and any bonus, and until the season ends the score is just the sum of those.
+- A window has good notice just if it has stood unchanged since at least 60 minutes before it opens. That the board then shows its `★` is only tested.
+- A window earns a bonus only if it has good notice and comes true, and only once. It then earns all of the bonus that fits within the next narrower prize.
+- A narrower correct window scores at least as much as a wider one, whatever crowds they drew and whatever notice they gave.
 - A mark changes only its own pair on the survey, and is accepted just until the season ends.
 
 **The notebook and the visitors**
@@ -82,8 +84,8 @@ The proofs cover the rules of the game and some parts of the interface. They sto
 ## What's only tested
 - Waits in real fields. Each is as long as it takes to make up for the eruption and the thefts. An eruption that's half as long again as another leaves a longer wait, unless the spring was robbed after the other. In 40 opening notebooks, the longer of two eruptions leaves the longer wait 93 times in 100. No geyser goes quiet. That more trapped steam makes a longer eruption is tested by examples.
 - That a field has three connections, with at least one of each kind.
-- Trust and the final score, with the survey. src/model.tests compares whole seasons with a plain model of the rules, minute by minute.
-- What the screen says. The log, the dots, the traces, the pools, the steam and the board's eruptions are compared with what the field really did. The board's windows and their days, the news, the report and the rank are tested by examples.
+- The amounts of the prizes, tips and bonuses, trust, and the final score with the survey. src/model.tests compares whole seasons with a plain model of the rules, minute by minute.
+- What the screen says. The log, the dots, the traces, the pools, the steam and the board's eruptions are compared with what the field really did. The board's windows with their days and stars, the news, the report and the rank are tested by examples.
 - The forecast. src/forecast.tests compares it with a plain model, with any marks and up to the end of a 30-day season. The suggested draft and the board's `◆` are compared with that model too.
 - That `n` stops for windows that run out and for last calls, that it makes no needless stop, the order of its stops, and the rest of their news. src/stops.tests compares whole seasons with a plain model, which also checks that the stops change no score or trust.
 - The keys, and that no key changes the field or a window that has opened.

@@ -54,6 +54,21 @@ pub type Season {
     }
   }
 
+  // A window has its star just if it went on the sign at least 60 minutes before it opens. For as
+  // long as it stays there unchanged, nothing gives it one or takes one away.
+  claim every method {
+    every spring: Spring {
+      if @stand(spring).window is some(posted) {
+        @stand(spring).has_good_notice
+          == if (old self).stand(spring).window == some(posted) {
+            (old self).stand(spring).has_good_notice
+          } else {
+            @field.now + 60 <= posted.opens
+          }
+      }
+    }
+  }
+
   // The season's length is fixed, and only the warden changes the survey.
   claim every method { @last_minute == old @last_minute }
   claim every method except [mark] { @marks == old @marks }

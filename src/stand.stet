@@ -6,7 +6,14 @@ import ./window { Verdict, Window, points }
 pub const good_notice_minutes = 60
 
 // How a window turned out, and the minute at which that became known.
-pub data Outcome { window: Window, verdict: Verdict, at: Size, visitors: Size, points: Size }
+pub data Outcome {
+  window: Window,
+  had_good_notice: Bool,
+  verdict: Verdict,
+  at: Size,
+  visitors: Size,
+  points: Size,
+}
 
 pub type Stand {
   pub readonly window: Window? = none,
@@ -22,13 +29,18 @@ pub type Stand {
   claim @points == @outcomes.sum(outcome => outcome.points)
   claim every outcome in @outcomes { is_fair(outcome) }
 
+  // A star comes off the sign with its window, so it can't earn a second bonus.
+  claim if @has_good_notice { @window is not none }
+
 spec fn is_fair(outcome: Outcome) -> Bool {
   Window { opens, width } = outcome.window
+  bonus = if outcome.had_good_notice { width.bonus } else { 0 }
+  in_full = width.prize + min(outcome.visitors, width.draw) + bonus
+  pay = if width.stepped(-1) is some(narrower) { min(in_full, narrower.prize) } else { in_full }
   match outcome.verdict {
     :early => outcome.at < opens and outcome.points == 0
     :late => outcome.at > opens + width.minutes and outcome.points == 0
-    :correct => opens <= outcome.at <= opens + width.minutes
-      and outcome.points == width.prize + min(outcome.visitors, width.draw)
+    :correct => opens <= outcome.at <= opens + width.minutes and outcome.points == pay
   }
 }
 
@@ -72,6 +84,7 @@ pub fn Stand.pass_minute(edit self, now: Size, eruption_starts: Bool, trust: Tru
     @outcomes.last() is some(outcome)
       and @outcomes == old @outcomes + [outcome]
       and some(outcome.window) == old @window
+      and outcome.had_good_notice == old @has_good_notice
       and (outcome.verdict, outcome.at, outcome.visitors) == (verdict, now, (old @crowd).size())
   } else {
     @outcomes == old @outcomes
@@ -91,16 +104,17 @@ fn Stand.settle(edit self, now: Size, eruption_starts: Bool) -> Verdict? {
   window = try @window
   verdict = try window.verdict(now, eruption_starts)
   visitors = @crowd.size()
-  earned = if verdict is :correct { points(window.width, visitors, @has_good_notice) } else { 0 }
-  @outcomes.push(Outcome { window, verdict, at: now, visitors, points: earned })
+  had_good_notice = @has_good_notice
+  earned = if verdict is :correct { points(window.width, visitors, had_good_notice) } else { 0 }
+  @outcomes.push(Outcome { window, had_good_notice, verdict, at: now, visitors, points: earned })
   @points += earned
   @window = none
   @has_good_notice = false
   verdict
 }
 
-// What a minute may do to a stand. Its window stays as it is until the geyser erupts or the window
-// has run out, and then it's gone. It pays just if the eruption starts inside it.
+// What a minute may do to a stand. Its window and its star stay as they are until the geyser erupts
+// or the window has run out, and then it's gone. It pays just if the eruption starts inside it.
 pub spec fn follows(before: Stand, after: Stand, now: Int, eruption_starts: Bool) -> Bool {
   posted = before.window else return after.window is none and after.points == before.points
   closes = posted.opens + posted.width.minutes
@@ -113,7 +127,11 @@ pub spec fn follows(before: Stand, after: Stand, now: Int, eruption_starts: Bool
   }
 
   after.points == before.points + pay
-    and if is_decided { after.window is none } else { after.window == some(posted) }
+    and if is_decided {
+      after.window is none
+    } else {
+      after.window == some(posted) and after.has_good_notice == before.has_good_notice
+    }
 }
 
 // What a minute may do to a stand's visitors. An eruption takes them all, and otherwise they stay

@@ -10,8 +10,16 @@ fn after_eruptions(starts: [Int], posted_at: Size = 0) -> Stand {
 
 test "a correct window earns its prize and a point from each visitor, once" {
   stand = after_eruptions([102, 110])
-  expect stand.outcomes
-    == [Outcome { window: posted, verdict: :correct, at: 102, visitors: 25, points: 60 }]
+  expect stand.outcomes == [
+    Outcome {
+      window: posted,
+      had_good_notice: true,
+      verdict: :correct,
+      at: 102,
+      visitors: 25,
+      points: 60,
+    },
+  ]
   expect stand.points == 60 and stand.window is none
 }
 

@@ -16,9 +16,15 @@ pub fn Width.stepped(self, steps: Int) -> Width? { Width.all.get(Int(self) + ste
 
 pub fn points(width: Width, visitors: Size, has_good_notice: Bool) -> Size {
   claim result > 0
-  claim if not has_good_notice {
-    result == width.prize + if visitors < width.draw { visitors } else { width.draw }
-  }
+
+  // Good notice adds its bonus, and nothing else does. It costs no prize or tip.
+  spec usual = width.prize + if visitors < width.draw { visitors } else { width.draw }
+  spec in_full = usual + if has_good_notice { width.bonus } else { 0 }
+  claim usual <= result <= in_full
+
+  // The bonus is cut only to tie with a narrower window that nobody came to see.
+  claim result == in_full
+    or Width.all.any(other => other.minutes < width.minutes and other.prize == result)
 
   bonus = if has_good_notice { width.bonus } else { 0 }
   total = width.prize + min(visitors, width.draw) + bonus
