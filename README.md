@@ -46,39 +46,39 @@ A window that's posted at least 60 minutes before it opens has *good notice*, an
 When the season ends, each right mark on your survey earns 200, and each wrong one costs 100.
 
 ## What's proved
-The proofs cover the rules of the game and some parts of the interface. They stop short of drawing the screen and reading the keys.
+The proofs cover the rules of the game and some parts of the interface. Three things are only tested, for every rule below: that the screen shows it truly, that each key does its own job and no other, and that the clock moves only when it should.
 
 **Underground**
-- A resting geyser erupts just when its chamber is full and boiling. An eruption lasts from 4 to 12 minutes, and each takes 7% of the water and of the heat. A chamber regains no more than the ground supplies, which is within 15% of that spring's usual supply, rounded down.
+- A resting geyser erupts just when its chamber is full and boiling. An eruption lasts from 4 to 12 minutes, and each minute takes 7% of a full chamber's water and heat. A chamber regains no more than the ground supplies, which is within 15% of that spring's usual supply, rounded down.
 - Given the same supply afterward and no thefts, a longer eruption leaves a longer wait. Given the same supply and the same thefts, it leaves no shorter a wait. How waits compare when those differ, as they do in play, is only tested.
 - A resting spring is robbed just while one that it's connected to is erupting. It loses only the store that they share, by a fixed amount each minute. It never gains by a theft or is set off by one, and the thief gains nothing either.
 - Each minute's field is worked out from the last minute's alone, and keeps its connections. Posting a window, taking one down or marking the survey doesn't touch it.
 
 **Windows**
-- A window that has opened stays as it is until the geyser erupts or the window runs out. Until it opens it can be taken down, or replaced by any that gives enough notice and opens within the season.
+- A window that has opened stays as it is until the geyser erupts or the window runs out. Until it opens it can be taken down, or replaced by any window that gives enough notice and opens within the season.
 - Posting a window or taking one down leaves the other geysers' windows alone, and costs no points, trust or visitors.
-- A window pays just when the eruption starts inside it, and only once. It pays its prize, its tips and any bonus, and until the season ends the score is just the sum of those.
-- A window has good notice just if it has stood unchanged since at least 60 minutes before it opens. That the board then shows its `★` is only tested.
+- A window pays just when the eruption starts inside it, and only once. It pays its prize, its tips and any bonus. Until the season ends, the score is just the sum of what the windows have paid.
+- A window has good notice just if it has stood unchanged since at least 60 minutes before it opens.
 - A window earns a bonus only if it has good notice and comes true, and only once. It then earns all of the bonus that fits within the next narrower prize.
 - A narrower correct window scores at least as much as a wider one, whatever crowds they drew and whatever notice they gave.
 - A mark changes only its own pair on the survey, and is accepted just until the season ends.
 
 **The notebook and the visitors**
 - In each minute of the season, the notebook logs just the springs that are erupting. It never splits an eruption in two, or changes an earlier minute. Recording a minute adds the true gauges to the traces, and an interval runs from one start to the next. That the two days before the season are all recorded is only tested.
-- In each minute of the season, at each geyser, just those visitors leave whose patience has run out, unless an eruption starts, which takes them all. Newcomers come only in the 45 minutes before a window opens, with 50 to 69 minutes of patience.
-- Newcomers never take a crowd past the share that trust allows, however its window has been changed. That they do come, and that each stand is given the season's trust, are only tested.
+- Visitors stop waiting just when their patience runs out or their geyser starts to erupt. Newcomers come only in the 45 minutes before a window opens, with 50 to 69 minutes of patience.
+- Newcomers never take a crowd past the share that trust allows, but a crowd that's already there can be larger, as after a window is widened. That newcomers do come, and that they go by your present trust, are only tested.
 - The rule for trust adds 4 or takes 8, within 20% and 100%. That it's applied once to each window is only tested.
 - A thermometer reads 100° just when its chamber is boiling.
 
 **Forecasts and last calls**
-- Two seasons with the same log, marks and time have the same forecasts, whatever is underground. The forecast's arithmetic is only tested.
+- Forecasts give away nothing underground: the same log, marks and time give the same five forecasts. Their arithmetic, and that the draft and the news use those same forecasts, are only tested.
 - `f` keeps the draft's width, and centers it on the forecast unless it has to open later to give 20 minutes' notice.
 - Choosing a geyser, centering the draft, marking, going to a stop and turning last calls off or on leave every window as it is. As a minute passes, last call or not, a window comes down only if its geyser erupts or it runs out.
-- A resting geyser's last call is spent in the first minute to arrive with its forecast at most 30 minutes ahead, and no key or forecast brings it back before the geyser erupts. Unless a geyser needs a new window, skipping stops for it only in that minute, so at most once in a rest. That it does stop then, and which geysers need a new window, are only tested.
+- `n` makes at most one last call between two of a geyser's eruptions, since no key or forecast brings a spent call back. That `n` does stop when the forecast first comes within 30 minutes, and which geysers need a new window, are only tested.
 
 **The interface**
-- When a geyser finishes erupting while you're skipping ahead, and the season isn't over, the clock pauses and that geyser gets exactly one of that minute's stops. Each further skip selects the next stop, and changes nothing in the season. The news at a stop begins with that geyser's name.
-- The clock stays paused while a stop remains. Only skipping, running the clock and the passing of a minute change the stops.
+- When a geyser finishes erupting while you're skipping ahead, and the season isn't over, the clock pauses and that geyser gets exactly one of that minute's stops. While a stop remains, `n` goes to the next one and changes nothing in the season. The news at a stop begins with that geyser's name.
+- The game stays paused while a stop remains. Only `n`, Space and the passing of a minute change the stops.
 - Every dot on the intervals page has its cell, which shows that dot's kind or else is mixed. A cell is mixed only if two of its dots differ. Working out each dot's kind and cell is only tested.
 
 ## What's only tested
