@@ -41,3 +41,27 @@ pub fn Game.press_n(edit self) {
   _ = @press("n")
   while @app.minute_length() is not none { @app.pass_minute() }
 }
+
+// Turns last calls off, and posts the suggested draft for each geyser.
+pub fn Game.open(edit self) { _ = @press("l" + "\r{down}".repeat(5)) }
+
+// Posts the suggested draft at each of the next few stops.
+pub fn Game.post_at_stops(edit self, stops: Int) {
+  for _ in 0..stops {
+    @press_n()
+    _ = @press("\r")
+  }
+}
+
+// Plays until 15:39, when Ember has 44 visitors and Bellows has just had 19.
+pub fn Game.busy_afternoon() -> Game {
+  var game = Game.with_seed(73)
+  game.open()
+  game.post_at_stops(9)
+  game.press_n()
+  expect game.press("--\r").contains("Posted for Ember: 15:36–15:41")
+  game.post_at_stops(3)
+  game.press_n()
+  expect game.screen().contains("Day 1 15:39") and game.screen().contains("Trust 96%")
+  game
+}
