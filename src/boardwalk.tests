@@ -1,5 +1,8 @@
 // The numbers beside the visitors, as the warden sees them in a game.
 import ./game { Game, up }
+import ./helpers { next_start }
+import ./springs { Spring }
+import ./window { Window }
 
 // Returns the numbers on the boardwalk, from west to east.
 fn numbers(screen: Str) -> List<Int> {
@@ -23,4 +26,37 @@ test "a full crowd at Ember has its number" {
   game.press_n()
   expect game.screen().contains("Day 1 15:30") and game.screen().contains("Trust 100%")
   expect numbers(game.screen()) == [24, 7, 50]
+}
+
+// Those who saw an eruption start stay until it's over, beside any who come for the next.
+fn visitors(game: Game, spring: Spring) -> Int {
+  season = game.app.season
+  watching = if season.field.chamber(spring).is_erupting {
+    season.stand(spring).audience
+  } else {
+    0
+  }
+
+  watching + season.stand(spring).crowd.size()
+}
+
+test "the field shows how many visitors each geyser has, all day and at any size" (
+  seed: u32,
+  extra_columns: u8,
+  extra_rows: u8,
+) {
+  var game = Game.with_seed(seed, 1)
+  game.session.resize((80 + Int(extra_columns), 24 + Int(extra_rows) / 8))
+
+  // A warden who's always right, to the minute, draws the biggest crowds.
+  while not game.app.season.is_over() {
+    for spring in Spring.all.filter(it => game.app.season.stand(it).window is none) {
+      window = Window { opens: next_start(game.app.season, spring), width: :five }
+      game.app.season.post(spring, window) catch _ {}  // It may be too soon, or after the season.
+    }
+
+    for _ in 0..30 { game.app.pass_minute() }
+    expected = Spring.all.map(spring => visitors(game, spring)).filter(count => count > 0)
+    expect numbers(game.screen()) == expected
+  }
 }

@@ -47,6 +47,39 @@ test "visitors wait on the boardwalk, and cheer under the plume" {
   expect picture(season)[10].is_blank()
 }
 
+// Two spaces or more set the crowds apart, so it's plain whose each number is.
+fn expect_whole_numbers(columns: Int, crowds: [u8], is_cheering: Bool) {
+  var frame = Frame.new((columns, 1))
+  for at, visitors in crowds {
+    draw_visitors(edit frame, columns * (2 * at + 1) / 10, 0, visitors, is_cheering)
+  }
+
+  line = frame.text().pad_end(columns)
+  figure = if is_cheering { "Y" } else { "i" }
+  groups = line.split_text("  ").filter(group => not group.is_blank())
+  expect groups.map(group => group.trim().replace(figure, ""))
+    == crowds.filter(visitors => visitors > 0).map(visitors => " {visitors}")
+
+  for at, visitors in crowds {
+    middle = columns * (2 * at + 1) / 10
+    expect line[middle..middle + 1] == if visitors > 0 { figure } else { " " }
+  }
+}
+
+test "each crowd has its whole number beside it, whatever the others and at any width" (
+  crowds: [u8; 5],
+  extra_columns: u8,
+  is_cheering: Bool,
+) {
+  expect_whole_numbers(80 + Int(extra_columns), crowds, is_cheering)
+}
+
+test "five equal crowds of any size have their whole numbers, where room is shortest" {
+  for columns in 80..=130 {
+    for visitors in 0..=120 { expect_whole_numbers(columns, [u8(visitors); 5], false) }
+  }
+}
+
 test "each geyser shows its own pool and temperature, and a plume just while it erupts" (
   seed: u32,
   minutes_played: u8,
