@@ -19,6 +19,7 @@
 13. `n` makes at most one last call in each rest.
 14. A window has its `★` just if it has stood unchanged since at least 60 minutes before it opens.
 15. A window earns no bonus unless it has its `★` and comes true, and never earns it twice.
+16. The number shown beside a geyser's visitors is always how many are there, whole and in view.
 
 ## Other rules
 - The notebook has two days of records when the season opens, at 08:00 on day 1. A season lasts from 1 to 30 days, and the park never closes.
@@ -32,6 +33,7 @@
 - Moving or resizing a posted window makes a new one, whose notice counts from that minute. So does posting it again after it was taken down or spoiled, even in the same minute. Posting the very window that's on the sign keeps its notice, and so does a refused post.
 - A correct window with a `★` earns a bonus of 25, 15, 8, 5, 2 or 1, from the narrowest to the widest, but only as much of it as keeps its points within the next narrower prize. That cuts it with more than 25, 17, 10, 8 or 5 visitors, from 10 minutes wide to 60. The bonus is part of the window's points wherever they're shown, and the draft's line leaves it out.
 - Visitors arrive during the 45 minutes before a window opens, and each waits from 50 to 69 minutes. Those who see an eruption start leave when it's over. Any who come during it, for the next window, stay.
+- The field has a figure for every four visitors, rounded up, but only as many as leave room for their number in that geyser's fifth of the boardwalk.
 - Trust is the share of a full crowd that comes. It starts at 60%, gains 4 for a correct window and loses 8 for a wrong one, and stays between 20% and 100%. A wrong window costs no points.
 - Nobody joins a crowd that already has its window's share, even if it gathered for an earlier window or when trust was higher.
 - A window can be any distance ahead, but has to open before the season ends. One that's still undecided then counts for nothing.

@@ -57,6 +57,8 @@ test "the field shows how many visitors each geyser has, all day and at any size
 
     for _ in 0..30 { game.app.pass_minute() }
     expected = Spring.all.map(spring => visitors(game, spring)).filter(count => count > 0)
-    expect numbers(game.screen()) == expected
+
+    // The season's end turns the page, so 1 turns it back.
+    expect numbers(game.press("1")) == expected
   }
 }

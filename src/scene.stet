@@ -166,12 +166,12 @@ fn draw_pool(edit frame: Frame, middle: Int, top: Int, chamber: Chamber) {
 // The figures fill the boardwalk from the middle, and throw up their arms at an eruption.
 fn draw_visitors(edit frame: Frame, middle: Int, row: Int, visitors: Size, is_cheering: Bool) {
   if visitors == 0 { return }
-  figures = visitors.ceil_div(visitors_per_figure)
-  frame.put(middle + (figures + 1) / 2, row, " {visitors}", Style {
-    color: sinter,
-    background: planks,
-  })
 
+  // They give way to their number, which has to end within this geyser's share of the boardwalk.
+  number = " {visitors}"
+  room_each_side = frame.columns / (2 * spring_count) - number.size
+  figures = min(visitors.ceil_div(visitors_per_figure), 2 * room_each_side)
+  frame.put(middle + (figures + 1) / 2, row, number, Style { color: sinter, background: planks })
   for figure in 0..figures {
     offset = if figure % 2 == 0 { figure / 2 } else { -1 - figure / 2 }
     style = Style { color: coats[figure * 3 / 2 % coats.size], background: planks, bold: true }
