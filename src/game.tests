@@ -29,6 +29,12 @@ pub fn Game.press(edit self, keys: Str) -> Text {
   @screen()
 }
 
+// Returns the screen at its new size.
+pub fn Game.resize(edit self, size: (Int, Int)) -> Text {
+  @session.resize(size)
+  @screen()
+}
+
 pub fn Game.wait(edit self, beats: Int, beat: Duration) {
   for _ in 0..beats {
     @session.advance(beat)

@@ -19,9 +19,26 @@ test "q and y quit, and the terminal is put back" {
   expect Stdout.out.contains("Abbot") and Stdout.out.contains("You left early, with 0 points.")
 }
 
+test "in a terminal that's too small, q asks and y leaves" {
+  run_as_written()
+  Env.arguments = ["--seed", "80"]
+  Stdin.after(1s, "\rn")
+  Terminal.after(3s, 79, 24)
+  Signals.after(3s, :winch)
+  Stdin.after(4s, "q")
+  Stdin.after(6s, "y")
+  start = Clock.monotonic()
+  expect main() == 0 and Clock.monotonic() - start > 5s
+  expect Stdout.out.contains("Leave in the middle of the season?")
+  expect Stdout.out.contains(
+    "You left early, with 0 points. To play this field again, use --seed 80."
+  )
+}
+
 test "Ctrl-C isn't a success" {
   run_as_written()
-  Stdin.after(1s, "\x03")
+  Terminal.columns = each(80, 79)
+  Stdin.after(1s, each("\x03", "q\x03"))
   expect main() == 130
 }
 

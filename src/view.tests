@@ -140,12 +140,6 @@ test "the game waits while the terminal is too small" {
   expect game.screen().contains("Day 1 08:00")
 }
 
-test "q quits while the terminal is too small" {
-  var game = Game.new((60, 20))
-  _ = game.press("q")
-  expect game.session.has_quit()
-}
-
 test "each page has its own key, and Tab goes round them in order" {
   pages = [
     ("2", "eruption length, and the interval"),
