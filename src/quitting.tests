@@ -1,5 +1,5 @@
 // Leaving the game, at any size of terminal.
-import ./game { Game }
+import ./game { Game, down }
 
 fn asks(screen: Str) -> Bool {
   ["Leave in the middle of the season?", "It won't be saved.", "y leave  n stay"].all(
@@ -48,4 +48,53 @@ test "after the season, q quits at once in a small terminal too" {
   _ = game.resize((79, 24))
   _ = game.press("q")
   expect game.session.has_quit()
+}
+
+const other_keys = [" ", "\r", "\t", "x", "f", "l", "c", "m", "2", "?", "+", ">", "Y", down]
+
+type Step = q | y | n | escape | other(u8) | resize(u8, u8) | full_size | wait | finish_season
+
+test "at any sizes, only q and then y ends an unfinished season, and the game waits meanwhile" (
+  steps: List<Step>,
+) {
+  var game = Game.with_seed(80, 1), size = (80, 24), is_asked = false
+  _ = game.press(" ")
+  for step in steps.first_items(40) {
+    before = copy game.app
+    is_over = before.season.is_over()
+    is_waiting = is_asked or size.0 < 80 or size.1 < 24
+    match step {
+      :q => _ = game.press("q")
+      :y => _ = game.press("y")
+      :n => _ = game.press("n")
+      :escape => _ = game.press("\x1b")
+      :other(choice) => _ = game.press(other_keys[choice % other_keys.size])
+      :resize(columns, rows) => size = (Int(columns) % 100, Int(rows) % 30)
+      :full_size => size = (80, 24)
+      :wait => game.wait(2, 300ms)
+      :finish_season => while not is_waiting and not game.app.season.is_over() {
+        game.app.pass_minute()
+      }
+    }
+
+    screen = game.resize(size)
+    expect game.session.has_quit() == if is_over { step is :q } else { is_asked and step is :y }
+    if game.session.has_quit() { return }
+
+    is_asked = step is :q or (is_asked and step is not :n | :escape)
+    if size.0 >= 40 and size.1 >= 3 { expect asks(screen) == is_asked }
+
+    // Apart from the question, nothing changes while it's asked or the terminal is too small.
+    var after = copy game.app
+    after.is_confirming_quit = before.is_confirming_quit
+    expect not is_waiting or after == before
+  }
+}
+
+test "the whole question is in view wherever there's room for it" {
+  var game = Game.with_seed(80)
+  _ = game.press("q")
+  screen = game.resize(each((79, 1), (40, 2), (34, 3), (27, 3), (20, 4), (10, 9), (200, 1)))
+  expect screen.words().list().join(" ")
+    == "Leave in the middle of the season? It won't be saved. y leave n stay"
 }

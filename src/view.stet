@@ -8,6 +8,7 @@ import ./guide
 import ./intervals
 import ./report
 import ./scene
+import ./season { Season }
 import ./section
 import ./styles
 import ./traces
@@ -17,6 +18,11 @@ const min_rows = 24
 
 // This runs again after every key or timer, so it changes the state only inside a handler.
 pub fn show(edit app: App) {
+  // Until the season is over, it takes a y to leave.
+  claim before ui.quit() {
+    Season.is_over returned true or ui.is_pressed(key: :char('y')) returned true
+  }
+
   ui.with_size((columns, rows) => {
     if columns >= min_columns and rows >= min_rows {
       play(edit app)
