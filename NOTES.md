@@ -20,6 +20,7 @@
 14. A window has its `★` just if it has stood unchanged since at least 60 minutes before it opens.
 15. A window earns no bonus unless it has its `★` and comes true, and never earns it twice.
 16. The number shown beside a geyser's visitors is always how many are there, whole and in view.
+17. `q` never ends a season that isn't over without my `y`.
 
 ## Other rules
 - The notebook has two days of records when the season opens, at 08:00 on day 1. A season lasts from 1 to 30 days, and the park never closes.
@@ -54,4 +55,5 @@
 - A last call's news gives the forecast as it stands when `n` reaches that stop, even if a mark made at an earlier stop of that minute has moved it.
 - The survey can be changed until the season ends, and is scored then, but not if the player leaves early. A mark of the wrong kind is a wrong mark.
 - The rank goes by points per day, and rises at 700, 1400, 2200 and 3200.
-- The clock waits while the terminal is too small, or the player is being asked whether to quit. While it's too small, `q` quits without asking.
+- The clock waits while the terminal is too small, or the player is being asked whether to quit. While it's too small, only `q`, its answers and Ctrl-C do anything in the game.
+- Until the season is over, `q` asks the same question at any size, as far as that fits, and resizing neither answers it nor drops it. `y` leaves, `n` or Esc stays, and a second `q` does nothing. After the season, `q` quits at once. Ctrl-C never asks.

@@ -25,7 +25,7 @@ The clock starts paused. Choose a geyser, and press `2` to see which intervals h
 | Space | Run or pause the clock |
 | `1` `2` `3` `4` `?`, Tab | Show the field, the intervals, the traces, the survey or how to play |
 | `c`, `m` | Choose the spring to compare with, and mark what the two share |
-| `q` | Quit |
+| `q` | Quit, which asks first until the season is over |
 
 A `◆` on the board is that geyser's forecast, from the log and your marks alone. It goes by the length of the last eruption, and by how long the springs that you've marked as its partners have erupted since, or are about to. So right marks make it better. The suggested draft is centered on it, and `f` centers the draft again once the forecast has moved. NOTES.md has the arithmetic.
 
@@ -79,6 +79,7 @@ The proofs cover the rules of the game and some parts of the interface. Three th
 **The interface**
 - When a geyser finishes erupting while you're skipping ahead, and the season isn't over, the clock pauses and that geyser gets exactly one of that minute's stops. While a stop remains, `n` goes to the next one and changes nothing in the season. The news at a stop begins with that geyser's name.
 - The game stays paused while a stop remains. Only `n`, Space and the passing of a minute change the stops.
+- No key of the game's but `y` ends a season that isn't over, at any size of terminal. Ctrl-C still ends the program. That `y` counts only once `q` has asked, and that resizing keeps the question, are only tested.
 - Every dot on the intervals page has its cell, which shows that dot's kind or else is mixed. A cell is mixed only if two of its dots differ. Working out each dot's kind and cell is only tested.
 
 ## What's only tested

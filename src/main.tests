@@ -2,6 +2,7 @@
 import sockets { FakeSignals }
 import system { FakeEnv, FakeLog, FakeStdin, FakeStdout }
 import unix { FakeTerminal }
+import extra/tui
 import ./clock
 
 with Env = FakeEnv.new(),
@@ -19,6 +20,13 @@ test "q and y quit, and the terminal is put back" {
   expect Stdout.out.contains("Abbot") and Stdout.out.contains("You left early, with 0 points.")
 }
 
+// Only the cells that change are sent, so this plays the output until the game leaves its screen.
+fn last_screen() -> Text {
+  var screen = tui.Pane.new(Terminal.columns, Terminal.rows, 0)
+  _ = screen.push(Stdout.out.cut_bytes("\x1b[?1049l").0)
+  screen.frame(0).text()
+}
+
 test "in a terminal that's too small, q asks and y leaves" {
   run_as_written()
   Env.arguments = ["--seed", "80"]
@@ -29,7 +37,7 @@ test "in a terminal that's too small, q asks and y leaves" {
   Stdin.after(6s, "y")
   start = Clock.monotonic()
   expect main() == 0 and Clock.monotonic() - start > 5s
-  expect Stdout.out.contains("Leave in the middle of the season?")
+  expect last_screen().starts_with("Leave in the middle of the season?\nIt won't be saved.")
   expect Stdout.out.contains(
     "You left early, with 0 points. To play this field again, use --seed 80."
   )

@@ -16,6 +16,9 @@ import ./traces
 const min_columns = 80
 const min_rows = 24
 
+const quit_question = "Leave in the middle of the season?"
+const quit_warning = "It won't be saved."
+
 // This runs again after every key or timer, so it changes the state only inside a handler.
 pub fn show(edit app: App) {
   // Until the season is over, it takes a y to leave.
@@ -27,13 +30,25 @@ pub fn show(edit app: App) {
     if columns >= min_columns and rows >= min_rows {
       play(edit app)
     } else {
-      // The clock's timer isn't asked for here, so the game waits.
-      ui.text(
-        "The field needs {min_columns} columns and {min_rows} rows. Enlarge the terminal, or press q to quit."
-      )
-      if ui.is_pressed(:char('q')) { ui.quit() }
+      too_small(edit app, columns, rows)
     }
   })
+}
+
+// The clock's timer isn't asked for here, so the game waits.
+fn too_small(edit app: App, columns: Size, rows: Size) {
+  if app.is_confirming_quit {
+    // There may be no room for a box, or even for each part to have a row of its own.
+    parts = [quit_question, quit_warning, "y leave  n stay"]
+    has_room = columns >= quit_question.size and rows >= parts.size
+    ui.text(parts.join(if has_room { "\n" } else { " " }))
+    return answer_keys(edit app)
+  }
+
+  ui.text(
+    "The field needs {min_columns} columns and {min_rows} rows. Enlarge the terminal, or press q to quit."
+  )
+  quit_key(edit app)
 }
 
 fn play(edit app: App) {
@@ -69,7 +84,7 @@ fn in_season(edit app: App) {
   if ui.is_pressed(:char(' ')) { app.toggle_pause() }
   if ui.is_pressed(:char('n')) { app.skip() }
   if ui.is_pressed(:char('l')) { app.toggle_last_calls() }
-  if ui.is_pressed(:char('q')) { app.is_confirming_quit = true }
+  quit_key(edit app)
   if app.minute_length() is some(length) and ui.every("minute", length) { app.pass_minute() }
 }
 
@@ -81,19 +96,27 @@ fn after_season(edit app: App) {
   news(app)
   ui.label(" ↑↓ geyser  Tab page  c compare  q quit", style: styles.faint)
   notebook_keys(edit app)
-  if ui.is_pressed(:char('q')) { ui.quit() }
+  quit_key(edit app)
 }
 
 fn confirm_quit(edit app: App) {
-  ui.dialog("quit", "Leave in the middle of the season?", () => {
-    ui.label("It won't be saved.")
-    if ui.is_pressed(:char('y'), help: "leave") { ui.quit() }
-    if ui.is_pressed(:char('n'), help: "stay") or ui.is_pressed(:escape) {
-      app.is_confirming_quit = false
-    }
-
+  ui.dialog("quit", quit_question, () => {
+    ui.label(quit_warning)
+    answer_keys(edit app)
     ui.key_help()
   })
+}
+
+fn quit_key(edit app: App) {
+  if not ui.is_pressed(:char('q')) { return }
+  if app.season.is_over() { ui.quit() } else { app.is_confirming_quit = true }
+}
+
+fn answer_keys(edit app: App) {
+  if ui.is_pressed(:char('y'), help: "leave") { ui.quit() }
+  if ui.is_pressed(:char('n'), help: "stay") or ui.is_pressed(:escape) {
+    app.is_confirming_quit = false
+  }
 }
 
 fn draft_keys(edit app: App) {
