@@ -28,6 +28,11 @@ test "a full crowd at Ember has its number" {
   expect numbers(game.screen()) == [24, 7, 50]
 }
 
+test "the question about leaving hides no crowd's number" {
+  var game = Game.busy_afternoon()
+  expect numbers(game.press("q")) == [19, 44]
+}
+
 // Those who saw an eruption start stay until it's over, beside any who come for the next.
 fn visitors(game: Game, spring: Spring) -> Int {
   season = game.app.season
@@ -60,5 +65,9 @@ test "the field shows how many visitors each geyser has, all day and at any size
 
     // The season's end turns the page, so 1 turns it back.
     expect numbers(game.press("1")) == expected
+    if not game.app.season.is_over() {
+      expect numbers(game.press("q")) == expected
+      _ = game.press("n")
+    }
   }
 }
