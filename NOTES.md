@@ -57,3 +57,4 @@
 - The rank goes by points per day, and rises at 700, 1400, 2200 and 3200.
 - The clock waits while the terminal is too small, or the player is being asked whether to quit. While it's too small, only `q`, its answers and Ctrl-C do anything in the game.
 - Until the season is over, `q` asks the same question at any size, as far as that fits, and resizing neither answers it nor drops it. `y` leaves, `n` or Esc stays, and a second `q` does nothing. After the season, `q` quits at once. Ctrl-C never asks.
+- At full size the question is at the foot of the screen, so that it hides none of the page.

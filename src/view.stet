@@ -99,12 +99,17 @@ fn after_season(edit app: App) {
   quit_key(edit app)
 }
 
+// The box keeps clear of the page, where it could hide part of a crowd's number.
 fn confirm_quit(edit app: App) {
-  ui.dialog("quit", quit_question, () => {
-    ui.label(quit_warning)
-    answer_keys(edit app)
-    ui.key_help()
-  })
+  ui.overlay(
+    :bottom_left,
+    width: :fill,
+    () => ui.panel(quit_question, padding: (1, 0), border_style: styles.strong, () => {
+      ui.label(quit_warning)
+      answer_keys(edit app)
+      ui.key_help()
+    }),
+  )
 }
 
 fn quit_key(edit app: App) {
