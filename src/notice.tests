@@ -156,3 +156,13 @@ test "How to play explains the star on the smallest screen" {
   words = "Post 60 minutes ahead and stand by it for a ★: a bonus if it's right."
   expect game.press("?").contains(words)
 }
+
+test "a big crowd shrinks a star's bonus, and How to play warns of that" {
+  var game = Game.busy_afternoon()
+  outcome = game.app.season.stand(:bellows).outcomes.last() else panic("Bellows had a window")
+  expect outcome.window.width is :twenty and outcome.had_good_notice and outcome.visitors == 19
+
+  // The prize is 35, so that's 6 of the bonus of 8.
+  expect game.screen().lines()[16].ends_with("no window  ✓ +60")
+  expect game.press("?").contains("A big crowd can shrink the bonus to nothing.")
+}
