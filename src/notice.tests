@@ -2,7 +2,7 @@
 import ./game { Game }
 import ./season { minutes_per_day }
 import ./springs { Spring }
-import ./window { Width, Window }
+import ./window { Width, Window, points }
 
 fn at(hour: Int, minute: Int) -> Int { 2 * minutes_per_day + hour * 60 + minute }
 
@@ -165,4 +165,16 @@ test "a big crowd shrinks a star's bonus, and How to play warns of that" {
   // The prize is 35, so that's 6 of the bonus of 8.
   expect game.screen().lines()[16].ends_with("no window  ✓ +60")
   expect game.press("?").contains("A big crowd can shrink the bonus to nothing.")
+}
+
+test "How to play gives the reason for any star that's paid less than its bonus" {
+  var game = Game.with_seed(80)
+  warns = game.press("?").contains("A big crowd can shrink the bonus to nothing.")
+  for width in Width.all {
+    gains = List.filled_by(100, crowd => points(width, crowd, true) - points(width, crowd, false))
+    expect warns or gains.all(gain => gain == width.bonus)
+
+    // Only a bigger crowd shrinks it, and a star never costs points.
+    expect gains[0] == width.bonus and gains.reversed().is_sorted() and gains.all(gain => gain >= 0)
+  }
 }
