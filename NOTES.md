@@ -1,7 +1,7 @@
 # Notes
 
 ## Open questions about the spec
-- Should the prizes be spread out, so that the bonus is always paid in full? A prize and a full crowd already reach the next narrower prize, so the whole bonus would break rule 5, which SPEC.md gives too: a 10-minute window could earn 60 + 40 + 15 = 115, and a 5-minute one just 100. I kept the rule, and cut the bonus where it would pass that prize. So a big crowd leaves less of it, and a full one leaves none, except at 5 minutes wide.
+None.
 
 ## Rules that must always hold
 1. A geyser erupts when its chamber is full and boiling, and at no other time. Each minute of an eruption takes 7% of its water and heat, which it has to regain. So given the same supply afterward, a longer eruption leaves it longer to wait, and given the same thefts too, no shorter. In a real field those differ from wait to wait, which is meant to blur the rule: of two unequal eruptions at one geyser, the longer leaves the longer wait about 93 times in 100. One that's half as long again always does, unless the spring was robbed after the shorter.
@@ -32,7 +32,7 @@
 - A window is for the geyser's next eruption, and includes both of its end minutes. An eruption before it opens spoils it.
 - A window needs 20 minutes' notice, whether it's new or changed. Until it opens, changing it or taking it down costs no points or trust, and its visitors stay while their patience lasts.
 - Moving or resizing a posted window makes a new one, whose notice counts from that minute. So does posting it again after it was taken down or spoiled, even in the same minute. Posting the very window that's on the sign keeps its notice, and so does a refused post.
-- A correct window with a `★` earns a bonus of 25, 15, 8, 5, 2 or 1, from the narrowest to the widest, but only as much of it as keeps its points within the next narrower prize. That cuts it with more than 25, 17, 10, 8 or 5 visitors, from 10 minutes wide to 60. The bonus is part of the window's points wherever they're shown, and the draft's line leaves it out.
+- A correct window with a `★` earns a bonus of 25, 15, 8, 5, 2 or 1, from the narrowest to the widest, but only as much of it as keeps its points within the next narrower prize, as rule 5 needs. That cuts it with more than 25, 17, 10, 8 or 5 visitors, from 10 minutes wide to 60. The bonus is part of the window's points wherever they're shown, and the draft's line leaves it out.
 - Visitors arrive during the 45 minutes before a window opens, and each waits from 50 to 69 minutes. Those who see an eruption start leave when it's over. Any who come during it, for the next window, stay.
 - The field has a figure for every four visitors, rounded up, but only as many as leave room for their number in that geyser's fifth of the boardwalk.
 - Trust is the share of a full crowd that comes. It starts at 60%, gains 4 for a correct window and loses 8 for a wrong one, and stays between 20% and 100%. A wrong window costs no points.

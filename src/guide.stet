@@ -17,10 +17,10 @@ const sections: List<(Text, List<Text>)> = [
   (
     "Post",
     [
-      "Say when each will next start, at least {notice_minutes} minutes ahead. Narrower",
-      "pays more. You can change a window until it opens, but not after.",
+      "Say when each will next start, {notice_minutes}+ minutes ahead. Narrower pays more.",
       "Post {good_notice_minutes} minutes ahead and stand by it for a ★: a bonus if it's right.",
-      "Besides ←→, the keys , . move it a minute and < > half an hour.",
+      "A big crowd can shrink the bonus to nothing. You can change a window",
+      "only until it opens. Besides ←→, keys , . move it 1 minute, < > 30.",
     ],
   ),
   (
