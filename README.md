@@ -27,7 +27,9 @@ The clock starts paused. Choose a geyser, and press `2` to see which intervals h
 | `c`, `m` | Choose the spring to compare with, and mark what the two share |
 | `q` | Quit, which asks first until the season is over |
 
-A `◆` on the board is that geyser's forecast, from the log and your marks alone. It goes by the length of the last eruption, and by how long the springs that you've marked as its partners have erupted since, or are about to. So right marks make it better. The suggested draft is centered on it, and `f` centers the draft again once the forecast has moved. NOTES.md has the arithmetic.
+A `◆` on the board is that geyser's forecast, from the log and your marks alone. It goes by the length of the last eruption, and by how long the springs that you've marked as its partners have erupted since, or are about to. The suggested draft is centered on it, and `f` centers the draft again once the forecast has moved. NOTES.md has the arithmetic.
+
+A forecast is a guess. Right marks help on the whole, but it allows for at most one more eruption of each partner, and a long rest has several. So early in a long rest it tends to be too soon, and it can be worse with right marks than with none. That's no reason to doubt your survey. The last call is the time to correct it.
 
 Once between any two of a geyser's eruptions, `n` stops for its last call, when its forecast first comes within 30 minutes. That's your chance to correct its window. The call is spent without a stop if that window has opened, if you're running the clock with Space or if last calls are off, and it doesn't come again however the forecast moves.
 
@@ -90,7 +92,7 @@ The proofs cover the rules of the game and some parts of the interface. Three th
 - The forecast. src/forecast.tests compares it with a plain model, with any marks and up to the end of a 30-day season. The suggested draft and the board's `◆` are compared with that model too.
 - That `n` stops for windows that run out and for last calls, that it makes no needless stop, the order of its stops, and the rest of their news. src/stops.tests compares whole seasons with a plain model, which also checks that the stops change no score or trust.
 - The keys, and that no key changes the field or a window that has opened.
-- That reading the evidence pays. Five simple wardens play whole seasons in src/balance.tests. The one who posts each suggested draft does better with the right marks.
+- That reading the evidence pays. Five simple wardens play whole seasons in src/balance.tests. The one who posts each suggested draft does better with the right marks, over four fields together, though not in every field. In rests of 4 hours or more, the forecast with right marks is usually too soon at first, and nearer at the last call.
 
 Indexes, arithmetic and the ranges of numbers are checked at run time wherever the compiler can't show that they're safe. The game isn't proved free of panics.
 

@@ -334,3 +334,29 @@ test "a forecast for tomorrow has its day" {
   expect game.screen().contains("Draft for Cauldron: Day 2 03:48–04:08")
   expect game.press("f").lines()[21] == " Cauldron is expected at Day 2 03:58."
 }
+
+// Presses n until it stops on Abbot at that time of day 1.
+fn skip_to_abbot(edit game: Game, time: Str) {
+  while clock.time_of_day(game.app.season.now()) < time or game.app.selected is not :abbot {
+    game.press_n()
+  }
+
+  expect game.screen().contains("Day 1 {time}  paused")
+}
+
+test "right marks make a long rest's first draft too soon, and its last call corrects that" {
+  var unmarked = Game.with_seed(279), game = Game.with_seed(279)
+  _ = unmarked.press("l")
+  skip_to_abbot(edit unmarked, "12:33")
+  expect draft_span(unmarked) == "16:38–16:58"
+
+  _ = game.press("lmmccm{down}cccm")
+  expect game.app.season.marks == game.app.season.field.plumbing
+  skip_to_abbot(edit game, "12:33")
+  expect draft_span(game) == "15:47–16:07"
+
+  _ = game.press("l")
+  skip_to_abbot(edit game, "16:19")
+  expect game.app.news.text.ends_with("Last call!") and draft_span(game) == "16:39–16:59"
+  expect clock.time_of_day(next_start(game.app.season, :abbot)) == "16:39"
+}
