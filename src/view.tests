@@ -360,3 +360,24 @@ test "right marks make a long rest's first draft too soon, and its last call cor
   expect game.app.news.text.ends_with("Last call!") and draft_span(game) == "16:39–16:59"
   expect clock.time_of_day(next_start(game.app.season, :abbot)) == "16:39"
 }
+
+// Returns the columns of the intervals page's plot that are shaded.
+fn shaded_columns(screen: Str) -> List<Int> {
+  rows = screen.lines()[3..12].map(line => line.pad_end(80).char_list())
+  List.filled_by(80, column => column).filter(column => rows.any(row => row[column] == '░'))
+}
+
+test "the legend points to a draft that's past the plot's edge, until it comes into view" {
+  var game = Game.with_seed(67)
+  _ = game.press("l2")
+  skip_to_abbot(edit game, "09:11")
+  expect draft_span(game) == "12:21–12:41" and shaded_columns(game.screen()).is_empty()
+  expect game.screen().lines()[13].ends_with("━ waited  draft →")
+
+  legend = " Meanwhile Cauldron erupted: ○ never  ◐ once  ● more  * mixed  ━ waited  "
+  expect game.press("cc").lines()[13] == "{legend}draft →"
+  expect game.press(",,,,,").lines()[13] == "{legend}draft →"
+  expect shaded_columns(game.screen()).is_empty()
+  expect game.press(",").lines()[13] == "{legend}░ draft"
+  expect draft_span(game) == "12:15–12:35" and shaded_columns(game.screen()) == [57]
+}
