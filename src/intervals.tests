@@ -1,6 +1,6 @@
 import ./helpers { History }
 import ./springs { Spring }
-import ./window { Window }
+import ./window { Width, Window }
 
 fn page(app: App, columns: Int = 80) -> List<Text> {
   var frame = Frame.new((columns, 12))
@@ -212,4 +212,47 @@ test "on a larger screen, each dot is still beside its duration and above its in
   }
 
   expect lines[28].starts_with("        └───────────────┴1h────────────┴2h")
+}
+
+// Tries a draft at each of these distances from the first minute that's past the plot's edge.
+fn expect_draft_found(edit app: App, size: (Int, Int), width: Width, distances: [Int]) {
+  longest = app.season.notebook.cycles(app.selected).map(cycle => cycle.interval).max()
+    else panic("it has intervals")
+  edge = app.season.latest_eruption(app.selected).start + (longest + 15).round_up(size.0 - 31)
+  for distance in distances {
+    app.draft = Window { opens: max(edge + distance, app.season.now() + 1), width }
+    var frame = Frame.new(size)
+    draw(edit frame, app)
+    lines = frame.text().lines()
+    (plot, legend) = (lines[..size.1 - 1], lines[size.1 - 1])
+    is_shaded = plot.any(line => line.contains("░"))
+    expect legend.ends_with(if is_shaded { "waited  ░ draft" } else { "waited  draft →" })
+    expect is_shaded == (app.draft.opens < edge)
+  }
+}
+
+test "any draft is either shaded or said to be off to the right, at any size" (
+  seed: u32,
+  minutes_played: u8,
+  spring: Spring,
+  width: Width,
+  distance: i16,
+  extra_columns: u8,
+  extra_rows: u8,
+) {
+  var app = App.new(seed, 1)
+  for _ in 0..minutes_played { app.pass_minute() }
+  app.select(spring)
+  size = (80 + Int(extra_columns), 12 + Int(extra_rows) / 8)
+  expect_draft_found(edit app, size, width, [-1, 0, distance])
+}
+
+test "the dots of the longest season hide no draft, however narrow" {
+  set_time_limit(120s)
+  var app = App.new(11, 30)
+  while not app.season.is_over() { app.pass_minute() }
+  for spring in Spring.all {
+    app.select(spring)
+    expect_draft_found(edit app, (80, 12), :five, List.filled_by(500, minutes => -minutes))
+  }
 }
