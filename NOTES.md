@@ -21,6 +21,7 @@ None.
 15. A window earns no bonus unless it has its `★` and comes true, and never earns it twice.
 16. The number shown beside a geyser's visitors is always how many are there, whole and in view.
 17. `q` never ends a season that isn't over without my `y`.
+18. The intervals page always either shades the draft or says that it's off to the right, and never both.
 
 ## Other rules
 - The notebook has two days of records when the season opens, at 08:00 on day 1. A season lasts from 1 to 30 days, and the park never closes.

@@ -11,7 +11,7 @@ It needs a UTF-8 terminal of at least 80 columns and 24 rows. Nothing is saved.
 ## Playing
 A geyser erupts when its pool is at the brim and it reaches 100°. A long eruption drains it further, and so does an eruption of a spring that it's connected to.
 
-The clock starts paused. Choose a geyser, and press `2` to see which intervals have followed eruptions as long as its last. Slide the yellow draft over those dots, and press Enter. When each geyser has a window, press `n`. A dot also says how often the compared spring erupted in that interval, and a `*` is a cell whose dots disagree about that. On page `3`, a dip in a trace gives a thief away.
+The clock starts paused. Choose a geyser, and press `2` to see which intervals have followed eruptions as long as its last. Slide the yellow draft over those dots, and press Enter. If all of the draft is past the plot's right edge, the legend ends with `draft →`. When each geyser has a window, press `n`. A dot also says how often the compared spring erupted in that interval, and a `*` is a cell whose dots disagree about that. On page `3`, a dip in a trace gives a thief away.
 
 | Key | What it does |
 |-|-|
@@ -88,7 +88,7 @@ The proofs cover the rules of the game and some parts of the interface. Three th
 - Waits in real fields. Each is as long as it takes to make up for the eruption and the thefts. An eruption that's half as long again as another leaves a longer wait, unless the spring was robbed after the other. In 40 opening notebooks, the longer of two eruptions leaves the longer wait 93 times in 100. No geyser goes quiet. That more trapped steam makes a longer eruption is tested by examples.
 - That a field has three connections, with at least one of each kind.
 - The amounts of the prizes, tips and bonuses, trust, and the final score with the survey. src/model.tests compares whole seasons with a plain model of the rules, minute by minute.
-- What the screen says. The log, the dots, the traces, the pools, the steam, the numbers of visitors and the board's eruptions are compared with what the field really did. The board's windows with their days and stars, the news, the report and the rank are tested by examples.
+- What the screen says. The log, the dots, the traces, the pools, the steam, the numbers of visitors and the board's eruptions are compared with what the field really did. That the intervals page shades the draft or else points to it is tested with generated fields, drafts and sizes. The board's windows with their days and stars, the news, the report and the rank are tested by examples.
 - The forecast. src/forecast.tests compares it with a plain model, with any marks and up to the end of a 30-day season. The suggested draft and the board's `◆` are compared with that model too.
 - That `n` stops for windows that run out and for last calls, that it makes no needless stop, the order of its stops, and the rest of their news. src/stops.tests compares whole seasons with a plain model, which also checks that the stops change no score or trust.
 - The keys, and that no key changes the field or a window that has opened.

@@ -16,6 +16,9 @@ data Axes { columns: Int, rows_per_duration: Int, minutes_per_column: Int }
 
 fn Axes.column(self, interval: Int) -> Int { label_columns + interval / @minutes_per_column }
 
+// Returns the first column that's past the plot's right edge.
+fn Axes.end(self) -> Int { label_columns + @columns }
+
 fn Axes.row(self, duration: Int) -> Int { (longest_eruption - duration + 1) * @rows_per_duration }
 
 pub fn draw(edit frame: Frame, app: App) {
@@ -48,7 +51,8 @@ pub fn draw(edit frame: Frame, app: App) {
 
   for (column, row), kind in kinds_by_cell(dots) { frame.put(column, row, kind.glyph, kind.style) }
 
-  draw_legend(edit frame, app)
+  is_draft_in_view = axes.column(app.draft.opens - latest.start) < axes.end()
+  draw_legend(edit frame, app, is_draft_in_view)
   draw_log(edit frame, cycles, latest, app.season.now())
 }
 
@@ -109,7 +113,7 @@ fn draw_axes(edit frame: Frame, axes: Axes) {
 // Shades the intervals that the draft covers, and marks the time so far in the latest eruption's
 // row.
 fn draw_current_wait(edit frame: Frame, axes: Axes, app: App, latest: Eruption) {
-  end = label_columns + axes.columns
+  end = axes.end()
   first = axes.column(app.draft.opens - latest.start)
   last = axes.column(app.draft.closes() - latest.start)
   for column in first..min(last + 1, end) {
@@ -127,11 +131,11 @@ fn draw_current_wait(edit frame: Frame, axes: Axes, app: App, latest: Eruption) 
   }
 }
 
-fn draw_legend(edit frame: Frame, app: App) {
+fn draw_legend(edit frame: Frame, app: App, is_draft_in_view: Bool) {
   frame.put(1, frame.rows - 1, "Meanwhile {app.compared.title} erupted:", styles.compared)
   for kind in Kind.all { frame.append(" {kind.glyph} {kind.word} ", kind.style) }
   frame.append(" ━ waited ", styles.faint)
-  frame.append(" ░ draft", styles.draft)
+  frame.append(if is_draft_in_view { " ░ draft" } else { " draft →" }, styles.draft)
 }
 
 // Lists the latest eruptions, newest first.
