@@ -81,7 +81,7 @@ The proofs cover the rules of the game and some parts of the interface. Three th
 **The interface**
 - When a geyser finishes erupting while you're skipping ahead, and the season isn't over, the clock pauses and that geyser gets exactly one of that minute's stops. While a stop remains, `n` goes to the next one and changes nothing in the season. The news at a stop begins with that geyser's name.
 - The game stays paused while a stop remains. Only `n`, Space and the passing of a minute change the stops.
-- No key of the game's but `y` ends a season that isn't over, at any size of terminal. Ctrl-C still ends the program. That `y` counts only once `q` has asked, and that resizing keeps the question, are only tested.
+- At any size of terminal, the game quits before the season is over only if `y` is pressed, apart from Ctrl-C and signals. That `q` asks, that `y` leaves just while it's asking, and that resizing keeps the question, are only tested.
 - Every dot on the intervals page has its cell, which shows that dot's kind or else is mixed. A cell is mixed only if two of its dots differ. Working out each dot's kind and cell is only tested.
 
 ## What's only tested

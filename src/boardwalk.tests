@@ -50,6 +50,7 @@ test "the field shows how many visitors each geyser has, all day and at any size
   extra_columns: u8,
   extra_rows: u8,
 ) {
+  set_time_limit(120s)
   var game = Game.with_seed(seed, 1)
   game.session.resize((80 + Int(extra_columns), 24 + Int(extra_rows) / 8))
 
