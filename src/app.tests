@@ -1,4 +1,4 @@
-import ./helpers { History, next_start }
+import ./history as helpers { History, next_start }
 import ./plain_forecast { plain_forecasts }
 
 fn App.skip_to_stop(edit self) {

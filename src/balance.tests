@@ -2,7 +2,7 @@
 // notebook, as a player does.
 import ./app { App }
 import ./chamber { full }
-import ./helpers { next_start }
+import ./history { next_start }
 import ./season { Season }
 import ./springs { Spring }
 import ./window { Width, Window }

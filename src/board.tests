@@ -1,5 +1,5 @@
 import ./app { News, Tone }
-import ./helpers { History, next_start }
+import ./history as helpers { History, next_start }
 import ./plain_forecast { plain_forecasts }
 import ./plumbing { Link }
 

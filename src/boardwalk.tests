@@ -1,6 +1,6 @@
 // The numbers beside the visitors, as the warden sees them in a game.
 import ./game { Game, up }
-import ./helpers { next_start }
+import ./history { next_start }
 import ./springs { Spring }
 import ./window { Window }
 

@@ -1,4 +1,4 @@
-import ./helpers { History }
+import ./history as helpers { History }
 import ./survey
 
 const day = 24 * 60

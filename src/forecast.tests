@@ -1,5 +1,5 @@
 import ./clock
-import ./helpers { History }
+import ./history as helpers { History }
 import ./plain_forecast { plain_forecasts }
 import ./plumbing { Link }
 import ./season { Season }

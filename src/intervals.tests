@@ -1,4 +1,4 @@
-import ./helpers { History }
+import ./history as helpers { History }
 import ./springs { Spring }
 import ./window { Width, Window }
 

@@ -1,7 +1,7 @@
 // Whole seasons, compared each minute with a plain model that's written from NOTES.md and
 // README.md. It shares no rule with the game. It's told only when the geysers erupt, and how big
 // each crowd is.
-import ./helpers { History }
+import ./history { History }
 import ./plumbing { Link }
 import ./season { Season }
 import ./springs { Spring }

@@ -1,22 +1,19 @@
 import ./chamber { Chamber }
+import ./history { History }
 
-// Returns the notebook after this many minutes, and the field at each of them from the first on.
-fn observe(seed: u32, minutes: Size) -> (Notebook, List<Field>) {
-  var field = Field.new(seed), notebook = Notebook.new(), history = List<Field>()
-  for _ in 0..minutes {
-    field = field.next()
-    notebook.record(field)
-    history.push(field)
-  }
-
-  (notebook, history)
+// Returns a notebook that has recorded every minute of this history but minute 0.
+fn notebook_of(history: History) -> Notebook {
+  var notebook = Notebook.new()
+  for field in history.fields[1..] { notebook.record(field) }
+  notebook
 }
 
 test "the log has every minute of every eruption, and no other" (seed: u32) {
-  (notebook, history) = observe(seed, 600)
+  history = History.new(seed, 600)
+  notebook = notebook_of(history)
   for spring in Spring.all {
     log = notebook.eruptions(spring)
-    for field in history {
+    for field in history.fields {
       expected = if field.chamber(spring).is_erupting { 1 } else { 0 }
       expect log.count(eruption => eruption.covers(field.now)) == expected
     }
@@ -26,9 +23,10 @@ test "the log has every minute of every eruption, and no other" (seed: u32) {
 }
 
 test "the traces have the last six hours" {
-  (notebook, history) = observe(7, 400)
+  history = History.new(7, 400)
+  notebook = notebook_of(history)
   for minutes_ago in 0..360 {
-    Chamber { water, heat, .. } = history[399 - minutes_ago].chamber(:dervish)
+    Chamber { water, heat, .. } = history.fields[400 - minutes_ago].chamber(:dervish)
     expect notebook.reading(:dervish, minutes_ago) == Reading { water, heat }
   }
 
@@ -46,7 +44,7 @@ test "an interval runs from one start to the next" {
 }
 
 test "the evidence shows that long eruptions delay the next" {
-  (notebook, _) = observe(u32(each(0..10)), 5 * 24 * 60)
+  notebook = notebook_of(History.new(u32(each(0..10)), 5 * 24 * 60))
   for spring in Spring.all {
     cycles = notebook.cycles(spring)
     short = cycles.filter(cycle => cycle.eruption.duration <= 5).map(cycle => cycle.interval)

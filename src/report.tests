@@ -1,4 +1,4 @@
-import ./helpers { next_start }
+import ./history { next_start }
 import ./season { Days }
 import ./window { Window }
 

@@ -1,4 +1,4 @@
-import ./helpers { next_start }
+import ./history { next_start }
 import ./window { Width }
 
 fn Season.run_until(edit self, minute: Int) {

@@ -2,7 +2,7 @@
 import ./app { News }
 import ./clock
 import ./game { Game, down, up }
-import ./helpers { History }
+import ./history as helpers { History }
 import ./season { Season, minutes_per_day }
 import ./springs { Spring }
 import ./window { Width, Window }

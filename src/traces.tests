@@ -1,4 +1,4 @@
-import ./helpers { History }
+import ./history as helpers { History }
 import ./plumbing { Link }
 
 // Returns the page's cells, by row and then by column.

@@ -1,5 +1,5 @@
 import ./game { Game, down, left, right, up }
-import ./helpers { next_start }
+import ./history { next_start }
 import ./springs { Spring }
 import ./window { Width, Window }
 
