@@ -1,3 +1,4 @@
+import ./game_time { Clocked }
 import ./history as helpers { History, next_start }
 import ./plain_forecast { plain_forecasts }
 
@@ -24,7 +25,7 @@ test "the suggested draft lies around the forecast, and a centered one keeps its
 ) {
   var app = App.new(seed, 1)
   app.season.mark(spring, spring.shifted(1), link)
-  for _ in 0..minutes_played { app.pass_minute() }
+  app.run_for(minutes_played)
   now = app.season.now()
   forecast = plain_forecasts(History.new(seed, now), app.season.marks, now)[Int(spring)]
   app.select(spring)
@@ -99,7 +100,7 @@ fn about_to_run_out(minutes_before: Int) -> App {
   runs_out = next_start(app.season, :abbot) - minutes_before
   app.season.post(:abbot, Window { opens: runs_out - 11, width: :ten })
   app.select(:ember)
-  while app.season.now() < runs_out - 1 { app.pass_minute() }
+  app.run_until(runs_out - 1)
   app
 }
 
@@ -122,7 +123,7 @@ test "if the geyser erupts just as its window runs out, skipping waits to see fo
 test "a running clock isn't stopped by a window or an eruption" {
   var app = about_to_run_out(1)
   app.toggle_pause()
-  for _ in 0..60 { app.pass_minute() }
+  app.run_for(60)
   expect app.pace is :running and app.selected is :ember
 }
 
@@ -131,7 +132,7 @@ test "an open window is defended, with a reason" {
   app.select(Spring.all.min_by(it => app.season.field.chamber(it).water) else panic("no springs"))
   app.move_draft(-10_000)
   app.post()
-  for _ in 0..20 { app.pass_minute() }
+  app.run_for(20)
   if each(true, false) { app.post() } else { app.withdraw() }
   expect app.news == News { text: "That window has opened, and can't be changed.", tone: :bad }
 }
@@ -155,6 +156,6 @@ test "an eruption with no window is announced by name, as it starts" {
   var app = App.new(3, 1)
   spring = each(Spring.all)
   start = next_start(app.season, spring)
-  while app.season.now() < start { app.pass_minute() }
+  app.run_until(start)
   expect app.news == News { text: "{spring.title} erupts, with no window posted." }
 }

@@ -1,4 +1,5 @@
 import ./app { News, Tone }
+import ./game_time { Clocked, at }
 import ./history as helpers { History, next_start }
 import ./plain_forecast { plain_forecasts }
 import ./plumbing { Link }
@@ -20,10 +21,6 @@ fn timeline_of(app: App, spring: Spring) -> Text { text_of(row_cells(app, spring
 
 fn status_of(app: App, spring: Spring) -> Text { text_of(row_cells(app, spring)[61..]) }
 
-fn App.run_until(edit self, minute: Int) {
-  while @season.now() < minute { @pass_minute() }
-}
-
 // Returns a game at 08:00 in which Abbot, and no other, has a window. Abbot next erupts at 11:38.
 fn game_with_window(hour: Int, minute: Int) -> App {
   var app = App.new(3, 1)
@@ -32,8 +29,6 @@ fn game_with_window(hour: Int, minute: Int) -> App {
   app.post()
   app
 }
-
-fn at(hour: Int, minute: Int) -> Int { 2 * 1440 + hour * 60 + minute }
 
 test "a window says OPEN from the minute that it opens until it's decided" {
   var app = game_with_window(11, 25)

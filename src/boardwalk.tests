@@ -1,5 +1,6 @@
 // The numbers beside the visitors, as the warden sees them in a game.
 import ./game { Game, up }
+import ./game_time { Clocked }
 import ./history { next_start }
 import ./springs { Spring }
 import ./window { Window }
@@ -61,7 +62,7 @@ test "the field shows how many visitors each geyser has, all day and at any size
       game.app.season.post(spring, window) catch _ {}  // It may be too soon, or after the season.
     }
 
-    for _ in 0..30 { game.app.pass_minute() }
+    game.app.run_for(30)
     expected = Spring.all.map(spring => visitors(game, spring)).filter(count => count > 0)
 
     // The season's end turns the page, so 1 turns it back.

@@ -1,4 +1,5 @@
 import ./clock
+import ./game_time { Clocked }
 import ./history as helpers { History }
 import ./plain_forecast { plain_forecasts }
 import ./plumbing { Link }
@@ -55,7 +56,7 @@ test "a partner that's due first has its thefts to come, and makes them as it er
   expect clock.time_of_day(outlook_of(season, :bellows).estimate()) == "08:32"
   expect clock.time_of_day(outlook_of(season, :cauldron).estimate()) == "08:15"
   expect thefts_to_come(season.notebook.eruptions(:cauldron), season.now(), true) == 6
-  for _ in 0..22 { season.pass_minute() }
+  season.run_for(22)
   expect outlook_of(season, :bellows).present.thefts.heat == 15
   expect thefts_to_come(season.notebook.eruptions(:cauldron), season.now(), false) == 3
   expect clock.time_of_day(season.forecast(:bellows)) == "08:52"
@@ -76,7 +77,7 @@ test "the forecasts agree with the model, whatever is marked" (
   var season = marked_season(seed, marks)
   history = History.new(seed, season.now() + 3 * 255)
   for wait in waits {
-    for _ in 0..wait { season.pass_minute() }
+    season.run_for(wait)
     expect season.forecasts() == plain_forecasts(history, season.marks, season.now())
   }
 }
@@ -100,7 +101,7 @@ test "they agree in every minute of several eruptions, with every pair marked" {
 
 test "they agree at the end of the longest season" {
   var season = marked_season(5, every_pair())
-  while not season.is_over() { season.pass_minute() }
+  season.run_to_end()
   history = History.new(5, season.now())
   expect season.forecasts() == plain_forecasts(history, season.marks, season.now())
 }

@@ -1,3 +1,4 @@
+import ./game_time { Clocked }
 import ./history as helpers { History }
 import ./springs { Spring }
 import ./window { Width, Window }
@@ -95,7 +96,7 @@ test "each dot says how often the compared spring really erupted in that interva
 
 fn expect_true_dots(seed: u32, days: Int, columns: Int) {
   var app = App.new(seed, 30)
-  for _ in 0..days * 1440 { app.pass_minute() }
+  app.run_for(days * 1440)
   history = History.new(seed, app.season.now())
   for selected in Spring.all {
     for compared in Spring.all.filter(it => it != selected) {
@@ -170,7 +171,7 @@ test "the log says when each eruption began, how long it lasted and how soon the
   minutes_played: u8,
 ) {
   var app = App.new(seed, 1)
-  for _ in 0..minutes_played { app.pass_minute() }
+  app.run_for(minutes_played)
   history = History.new(seed, app.season.now())
   for spring in Spring.all {
     app.select(spring)
@@ -241,7 +242,7 @@ test "any draft is either shaded or said to be off to the right, at any size" (
   extra_rows: u8,
 ) {
   var app = App.new(seed, 1)
-  for _ in 0..minutes_played { app.pass_minute() }
+  app.run_for(minutes_played)
   app.select(spring)
   size = (80 + Int(extra_columns), 12 + Int(extra_rows) / 8)
   expect_draft_found(edit app, size, width, [-1, 0, distance])
@@ -250,7 +251,7 @@ test "any draft is either shaded or said to be off to the right, at any size" (
 test "the dots of the longest season hide no draft, however narrow" {
   set_time_limit(120s)
   var app = App.new(11, 30)
-  while not app.season.is_over() { app.pass_minute() }
+  app.run_to_end()
   for spring in Spring.all {
     app.select(spring)
     expect_draft_found(edit app, (80, 12), :five, List.filled_by(500, minutes => -minutes))

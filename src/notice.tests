@@ -1,10 +1,9 @@
 // Good notice, as the warden sees it. With seed 80, Abbot erupts at 09:09 and Cauldron at 09:25.
 import ./game { Game }
+import ./game_time { Clocked, at }
 import ./season { minutes_per_day }
 import ./springs { Spring }
 import ./window { Width, Window, points }
-
-fn at(hour: Int, minute: Int) -> Int { 2 * minutes_per_day + hour * 60 + minute }
 
 fn post(edit game: Game, spring: Spring, opens: Int, width: Width = :twenty) {
   game.app.select(spring)
@@ -16,10 +15,6 @@ fn game_with_window(spring: Spring, opens: Int, width: Width = :twenty) -> Game 
   var game = Game.with_seed(80)
   post(edit game, spring, opens, width)
   game
-}
-
-fn run_until(edit game: Game, minute: Int) {
-  while game.app.season.now() < minute { game.app.pass_minute() }
 }
 
 // Presses n until it stops in that minute.
@@ -46,9 +41,9 @@ fn earnings(edit game: Game, spring: Spring) -> (Int, Int) {
 test "a window that's posted 60 minutes ahead has a star, before it opens and after" {
   var game = game_with_window(:abbot, at(9, 0))
   expect status(edit game, :abbot) == "09:00–09:20 ★"
-  run_until(edit game, at(8, 59))
+  game.app.run_until(at(8, 59))
   expect status(edit game, :abbot) == "09:00–09:20 ★"
-  run_until(edit game, at(9, 0))
+  game.app.run_until(at(9, 0))
   expect status(edit game, :abbot) == "09:00–09:20 OPEN ★"
 }
 
@@ -60,7 +55,7 @@ test "the bonus is in the news, the board, the score and the report, and not the
   expect lines[21] == " Abbot erupts on time, in front of 14 visitors! +57"
   expect lines[0].ends_with("Trust 64%  Score 57")
   expect status(edit game, :abbot) == "no window  ✓ +57"
-  run_until(edit game, game.app.season.last_minute)
+  game.app.run_to_end()
   expect game.screen().contains("Abbot        57 points   1 of 1 window came true, for 14 visitors")
 }
 
@@ -117,7 +112,7 @@ test "a refused post leaves the star" {
     (at(8, 41), at(56, 0), "The season will be over by then.", "09:00–09:20 ★"),
     (at(9, 0), at(9, 30), "That window has opened, and can't be changed.", "09:00–09:20 OPEN ★"),
   )
-  run_until(edit game, now)
+  game.app.run_until(now)
   post(edit game, :abbot, opens)
   expect game.app.news.text == refusal and status(edit game, :abbot) == sign
 }

@@ -1,5 +1,6 @@
 // Leaving the game, at any size of terminal.
 import ./game { Game, down }
+import ./game_time { Clocked }
 
 fn asks(screen: Str) -> Bool {
   ["Leave in the middle of the season?", "It won't be saved.", "y leave  n stay"].all(
@@ -44,7 +45,7 @@ test "in a small terminal, neither a y by itself nor a second q leaves" {
 
 test "after the season, q quits at once in a small terminal too" {
   var game = Game.with_seed(80, 1)
-  while not game.app.season.is_over() { game.app.pass_minute() }
+  game.app.run_to_end()
   _ = game.resize((79, 24))
   _ = game.press("q")
   expect game.session.has_quit()

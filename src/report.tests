@@ -1,3 +1,4 @@
+import ./game_time { Clocked }
 import ./history { next_start }
 import ./season { Days }
 import ./window { Window }
@@ -47,7 +48,7 @@ test "leaving early earns no rank, and nothing for the survey" {
   var season = Season.new(3, 1)
   season.mark(:abbot, :dervish, :water)
   season.post(:abbot, Window { opens: next_start(season, :abbot), width: :five })
-  while season.now() < season.last_minute - 1 { season.pass_minute() }
+  season.run_until(season.last_minute - 1)
   expect summary(season) == "You left early, with 155 points."
 }
 
@@ -59,10 +60,10 @@ test "the report counts every decided window, and only the correct ones' visitor
   for offset in [0, 1, 0] {
     start = next_start(season, :ember)
     season.post(:ember, Window { opens: start + offset, width: :five })
-    while season.now() < start { season.pass_minute() }
+    season.run_until(start)
   }
 
-  while not season.is_over() { season.pass_minute() }
+  season.run_to_end()
   var frame = Frame.new((80, 7))
   draw(edit frame, season, :abbot)
 

@@ -1,3 +1,4 @@
+import ./game_time { Clocked }
 import ./window { Window }
 
 fn picture(season: Season) -> List<Text> {
@@ -36,7 +37,7 @@ test "visitors wait on the boardwalk, and cheer under the plume" {
   season.post(spring, Window { opens: future.now, width: :five })
   expect picture(season)[10].is_blank()
 
-  while season.now() < future.now - 1 { season.pass_minute() }
+  season.run_until(future.now - 1)
   expect picture(season)[10].trim() == "iiiiiiii 30"
 
   season.pass_minute()
@@ -85,7 +86,7 @@ test "each geyser shows its own pool and temperature, and a plume just while it 
   minutes_played: u8,
 ) {
   var season = Season.new(seed, 1)
-  for _ in 0..minutes_played { season.pass_minute() }
+  season.run_for(minutes_played)
   lines = picture(season)
   bars = " ▁▂▃▄▅▆▇█".char_list()
   for at, chamber in season.field.chambers {
@@ -99,7 +100,7 @@ test "each geyser shows its own pool and temperature, and a plume just while it 
 
 test "the steam over each geyser is its own chamber's" (seed: u32, minutes_played: u8) {
   var season = Season.new(seed, 1)
-  for _ in 0..minutes_played { season.pass_minute() }
+  season.run_for(minutes_played)
   lines = picture(season)
   for at, chamber in season.field.chambers {
     if chamber.is_erupting { continue }

@@ -1,9 +1,6 @@
+import ./game_time { Clocked }
 import ./history { next_start }
 import ./window { Width }
-
-fn Season.run_until(edit self, minute: Int) {
-  while @now() < minute { @pass_minute() }
-}
 
 // Returns a new season, a spring in it that's over an hour from erupting, and when it will.
 fn season_with_time_to_spare() -> (Season, Spring, Size) {
@@ -91,7 +88,7 @@ test "the crowd that comes goes by the trust at the time" {
   for _ in 0..10 { _ = season.trust_after_window(is_correct) }
   while next_start(season, :abbot) < season.now() + 60 { season.pass_minute() }
   season.post(:abbot, Window { opens: season.now() + 50, width: :five })
-  season.run_until(season.now() + 50)
+  season.run_for(50)
   expect season.stand(:abbot).crowd.size() == visitors
 }
 

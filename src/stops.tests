@@ -2,12 +2,11 @@
 import ./app { News }
 import ./clock
 import ./game { Game, down, up }
+import ./game_time { Clocked, at }
 import ./history as helpers { History }
 import ./season { Season, minutes_per_day }
 import ./springs { Spring }
 import ./window { Width, Window }
-
-fn at(hour: Int, minute: Int) -> Int { 2 * minutes_per_day + hour * 60 + minute }
 
 fn no_window(title: Str) -> News { News { text: "{title} erupts, with no window posted." } }
 
@@ -121,7 +120,7 @@ test "a window that runs out as its geyser starts gets one stop, when the erupti
 test "the season's end drops the stops of its last minute, and gives its own news" {
   var game = Game.with_seed(3, 1)
   last_minute = game.app.season.last_minute
-  while game.app.season.now() < last_minute - 26 { game.app.pass_minute() }
+  game.app.run_until(last_minute - 26)
   for spring in Spring.all {
     game.app.season.post(spring, Window { opens: last_minute - 6, width: :five })
   }

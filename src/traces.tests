@@ -1,3 +1,4 @@
+import ./game_time { Clocked }
 import ./history as helpers { History }
 import ./plumbing { Link }
 
@@ -45,7 +46,7 @@ test "the traces show the real gauges, and who else was really erupting" (
   selected: Spring,
 ) {
   var app = App.new(seed, 1)
-  for _ in 0..minutes_played { app.pass_minute() }
+  app.run_for(minutes_played)
   app.select(selected)
   history = History.new(seed, app.season.now())
   for _ in 0..4 {

@@ -1,4 +1,5 @@
 import ./game { Game, down, left, right, up }
+import ./game_time { Clocked, at }
 import ./history { next_start }
 import ./springs { Spring }
 import ./window { Width, Window }
@@ -180,7 +181,7 @@ test "m marks water, then heat, then nothing, and the survey draws only the play
 
 test "the survey shows the real connections once the season is over" {
   var game = Game.new()
-  while not game.app.season.is_over() { game.app.pass_minute() }
+  game.app.run_to_end()
   screen = game.screen()
   expect screen.contains("What was really down there")
   expect screen.count("water    nothing") + screen.count("heat     nothing") == 3
@@ -189,7 +190,7 @@ test "the survey shows the real connections once the season is over" {
 test "the survey's result says of each pair what was there, what was marked and what that earned" {
   var game = Game.with_seed(3, 1)
   _ = game.press("mmccm")
-  while not game.app.season.is_over() { game.app.pass_minute() }
+  game.app.run_to_end()
   expect game.screen().contains("A–B   nothing  heat      -100")
   expect game.screen().contains("A–D   water    water      200")
   expect game.screen().contains("B–C   heat     nothing      0")
@@ -201,7 +202,7 @@ test "the survey's result says of each pair what was there, what was marked and 
 test "the report adds up the windows and the survey, and q then quits at once" {
   var game = Game.new()
   _ = game.press("m{down}{down}{down}++++{"<".repeat(9)}\r")
-  while not game.app.season.is_over() { game.app.pass_minute() }
+  game.app.run_to_end()
   screen = game.screen()
   expect screen.contains("Dervish       6 points   1 of 1 window came true, for 2 visitors")
   expect screen.contains("Survey      200 points")
@@ -268,7 +269,7 @@ test "no keys, at any size of screen, change the geysers or a window that has op
 test "every page can be drawn all season, wherever the draft is" {
   var game = Game.new(each((80, 24), (133, 41), (500, 30)))
   for round in 0..24 {
-    for _ in 0..60 { game.app.pass_minute() }
+    game.app.run_for(60)
     game.app.select(game.app.selected.shifted(1))
     game.app.move_draft([-10_000, 0, 10_000][round % 3])
     game.app.post()
@@ -321,7 +322,7 @@ test "a geyser was expected once its forecast has passed, and not in that very m
   var game = Game.with_seed(11)
   expect game.press("{down}{down}f").lines()[21] == " Cauldron was expected at 07:34."
   expect draft_span(game) == "08:20–08:40"
-  for _ in 0..48 { game.app.pass_minute() }
+  game.app.run_for(48)
   expect game.press("{up}f").lines()[21] == " Bellows is expected at 08:48."
   game.app.pass_minute()
   expect game.press("f").lines()[21] == " Bellows was expected at 08:48."
@@ -329,7 +330,7 @@ test "a geyser was expected once its forecast has passed, and not in that very m
 
 test "a forecast for tomorrow has its day" {
   var game = Game.with_seed(11)
-  while game.app.season.now() < 2 * 1440 + 22 * 60 + 28 { game.press_n() }
+  while game.app.season.now() < at(22, 28) { game.press_n() }
   expect game.screen().contains("Day 1 22:28")
   expect game.screen().contains("Draft for Cauldron: Day 2 03:48–04:08")
   expect game.press("f").lines()[21] == " Cauldron is expected at Day 2 03:58."
