@@ -2,12 +2,13 @@
 import ./game { Game, up }
 import ./game_time { Clocked }
 import ./history { next_start }
+import ./screen { Screen }
 import ./springs { Spring }
 import ./window { Window }
 
 // Returns the numbers on the boardwalk, from west to east.
-fn numbers(screen: Str) -> List<Int> {
-  lines = screen.lines()
+fn numbers(screen: Screen) -> List<Int> {
+  lines = screen.text.lines()
   signs = lines.find_where(line => line.contains("°")) else panic("the field has no signs")
   lines[signs - 1].words().filter_map(word => word.to_int())
 }

@@ -1,6 +1,8 @@
 // A game that tests play by its keys. A Session runs the view with no terminal.
 import extra/term_ui as ui
+import extra/tui { Frame }
 import ./app { App }
+import ./screen { Screen }
 import ./season { Days }
 import ./view
 
@@ -19,18 +21,21 @@ pub fn Game.with_seed(seed: u32, days: Days = 2) -> Game {
   Game { app: App.new(seed, days), session: ui.Session.new((80, 24)) }
 }
 
-pub fn Game.screen(edit self) -> Text {
-  @session.render((edit provider) => with ui.View = edit provider { view.show(edit @app) }).text()
+// Returns the screen with its styles.
+pub fn Game.frame(edit self) -> Frame {
+  @session.render((edit provider) => with ui.View = edit provider { view.show(edit @app) })
 }
 
+pub fn Game.screen(edit self) -> Screen { Screen { text: @frame().text() } }
+
 // Returns the screen after these keys.
-pub fn Game.press(edit self, keys: Str) -> Text {
+pub fn Game.press(edit self, keys: Str) -> Screen {
   @session.send_keys(keys)
   @screen()
 }
 
 // Returns the screen at its new size.
-pub fn Game.resize(edit self, size: (Int, Int)) -> Text {
+pub fn Game.resize(edit self, size: (Int, Int)) -> Screen {
   @session.resize(size)
   @screen()
 }

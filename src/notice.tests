@@ -23,14 +23,6 @@ fn skip_to(edit game: Game, minute: Int) {
   expect game.app.season.now() == minute
 }
 
-fn board_row(edit game: Game, spring: Spring) -> List<Char> {
-  game.screen().lines()[15 + Int(spring)].char_list()
-}
-
-fn status(edit game: Game, spring: Spring) -> Text {
-  board_row(edit game, spring)[61..].map(cell => "{cell}").join("")
-}
-
 // Returns the visitors and the score, once that geyser's window has been decided.
 fn earnings(edit game: Game, spring: Spring) -> (Int, Int) {
   while game.app.season.stand(spring).window is not none { game.press_n() }
@@ -40,21 +32,21 @@ fn earnings(edit game: Game, spring: Spring) -> (Int, Int) {
 
 test "a window that's posted 60 minutes ahead has a star, before it opens and after" {
   var game = game_with_window(:abbot, at(9, 0))
-  expect status(edit game, :abbot) == "09:00–09:20 ★"
+  expect game.screen().status(:abbot) == "09:00–09:20 ★"
   game.app.run_until(at(8, 59))
-  expect status(edit game, :abbot) == "09:00–09:20 ★"
+  expect game.screen().status(:abbot) == "09:00–09:20 ★"
   game.app.run_until(at(9, 0))
-  expect status(edit game, :abbot) == "09:00–09:20 OPEN ★"
+  expect game.screen().status(:abbot) == "09:00–09:20 OPEN ★"
 }
 
 test "the bonus is in the news, the board, the score and the report, and not the draft's line" {
   var game = game_with_window(:abbot, at(9, 0))
-  expect game.screen().lines()[20].ends_with("09:00–09:20 (20 min), worth 35 and up to 25 in tips")
+  expect game.screen().draft_line().ends_with("09:00–09:20 (20 min), worth 35 and up to 25 in tips")
   skip_to(edit game, at(9, 21))
-  lines = game.screen().lines()
-  expect lines[21] == " Abbot erupts on time, in front of 14 visitors! +57"
-  expect lines[0].ends_with("Trust 64%  Score 57")
-  expect status(edit game, :abbot) == "no window  ✓ +57"
+  screen = game.screen()
+  expect screen.news() == "Abbot erupts on time, in front of 14 visitors! +57"
+  expect screen.header().ends_with("Trust 64%  Score 57")
+  expect game.screen().status(:abbot) == "no window  ✓ +57"
   game.app.run_to_end()
   expect game.screen().contains("Abbot        57 points   1 of 1 window came true, for 14 visitors")
 }
@@ -74,17 +66,17 @@ test "each width has its own bonus" {
 
 test "a wrong window earns nothing for its star" {
   var game = game_with_window(:abbot, at(9, 10))
-  expect status(edit game, :abbot) == "09:10–09:30 ★"
+  expect game.screen().status(:abbot) == "09:10–09:30 ★"
   skip_to(edit game, at(9, 21))
-  lines = game.screen().lines()
-  expect lines[21] == " Abbot erupts 1 minute before its window."
-  expect lines[0].ends_with("Trust 52%  Score 0")
-  expect status(edit game, :abbot) == "no window  ✗ early"
+  screen = game.screen()
+  expect screen.news() == "Abbot erupts 1 minute before its window."
+  expect screen.header().ends_with("Trust 52%  Score 0")
+  expect game.screen().status(:abbot) == "no window  ✗ early"
 }
 
 test "59 minutes isn't good notice" {
   var game = game_with_window(:abbot, at(8, 59))
-  expect status(edit game, :abbot) == "08:59–09:19"
+  expect game.screen().status(:abbot) == "08:59–09:19"
   expect earnings(edit game, :abbot) == (14, 49)
 }
 
@@ -100,7 +92,7 @@ test "at a last call, the star and the bonus stay just if the sign is never chan
   var game = game_with_window(:abbot, at(9, 0))
   skip_to(edit game, at(8, 40))
   _ = game.press(keys)
-  expect status(edit game, :abbot) == sign
+  expect game.screen().status(:abbot) == sign
   expect earnings(edit game, :abbot).1 == points
 }
 
@@ -114,14 +106,14 @@ test "a refused post leaves the star" {
   )
   game.app.run_until(now)
   post(edit game, :abbot, opens)
-  expect game.app.news.text == refusal and status(edit game, :abbot) == sign
+  expect game.app.news.text == refusal and game.screen().status(:abbot) == sign
 }
 
 test "a window that's changed in good time has a star of its own" {
   var game = game_with_window(:cauldron, at(10, 0))
   skip_to(edit game, at(8, 6))
   post(edit game, :cauldron, at(9, 23))
-  expect status(edit game, :cauldron) == "09:23–09:43 ★"
+  expect game.screen().status(:cauldron) == "09:23–09:43 ★"
   expect earnings(edit game, :cauldron) == (15, 58)
 }
 
@@ -129,21 +121,21 @@ test "a window that's spoiled and posted again has only its new notice" {
   var game = game_with_window(:abbot, at(10, 0))
   skip_to(edit game, at(9, 21))
   post(edit game, :abbot, at(10, 0))
-  expect status(edit game, :abbot) == "10:00–10:20"
+  expect game.screen().status(:abbot) == "10:00–10:20"
 }
 
 test "tomorrow's window has its day and its star in view" {
   var game = Game.with_seed(11)
   skip_to(edit game, at(22, 28))
   _ = game.press("\r")
-  expect status(edit game, :cauldron) == "Day 2 03:48–04:08 ★"
+  expect game.screen().status(:cauldron) == "Day 2 03:48–04:08 ★"
 }
 
 test "a two-digit day leaves the star in view, and covers none of the timeline" {
   var game = Game.with_seed(80, 30)
-  timeline = board_row(edit game, :ember)[..60].map(cell => "{cell}").join("")
+  timeline = game.screen().timeline(:ember)
   game.app.season.post(:ember, Window { opens: at(9 * 24, 0), width: :twenty })
-  expect game.screen().lines()[19] == "{timeline}Day 10 00:00–00:20 ★"
+  expect game.screen().geyser(:ember) == " Ember     {timeline}Day 10 00:00–00:20 ★"
 }
 
 test "How to play explains the star on the smallest screen" {
@@ -158,7 +150,7 @@ test "a big crowd shrinks a star's bonus, and How to play warns of that" {
   expect outcome.window.width is :twenty and outcome.had_good_notice and outcome.visitors == 19
 
   // The prize is 35, so that's 6 of the bonus of 8.
-  expect game.screen().lines()[16].ends_with("no window  ✓ +60")
+  expect game.screen().geyser(:bellows).ends_with("no window  ✓ +60")
   expect game.press("?").contains("A big crowd can shrink the bonus to nothing.")
 }
 

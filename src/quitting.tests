@@ -1,8 +1,9 @@
 // Leaving the game, at any size of terminal.
 import ./game { Game, down }
 import ./game_time { Clocked }
+import ./screen { Screen }
 
-fn asks(screen: Str) -> Bool {
+fn asks(screen: Screen) -> Bool {
   ["Leave in the middle of the season?", "It won't be saved.", "y leave  n stay"].all(
     words => screen.contains(words)
   )
@@ -22,7 +23,7 @@ test "q asks first in a terminal that's too small, and staying changes nothing" 
   _ = game.resize(each((79, 24), (40, 10), (60, 20), (80, 23)))
   screen = game.press("q")
   expect not game.session.has_quit() and asks(screen)
-  expect game.press(each("n", "\x1b")).starts_with("The field needs 80 columns")
+  expect game.press(each("n", "\x1b")).text.starts_with("The field needs 80 columns")
   expect game.resize((80, 24)) == before
   expect not game.session.has_quit() and game.app.season.stand(:abbot).window is not none
 }
@@ -96,6 +97,6 @@ test "the whole question is in view wherever there's room for it" {
   var game = Game.with_seed(80)
   _ = game.press("q")
   screen = game.resize(each((79, 1), (40, 2), (34, 3), (27, 3), (20, 4), (10, 9), (200, 1)))
-  expect screen.words().list().join(" ")
+  expect screen.text.words().list().join(" ")
     == "Leave in the middle of the season? It won't be saved. y leave n stay"
 }

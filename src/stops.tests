@@ -26,10 +26,10 @@ fn on_time(title: Str, visitors: Int, points: Int) -> News {
 
 fn expect_stop(edit game: Game, time: Str, spring: Spring, news: News) {
   game.press_n()
-  lines = game.screen().lines()
-  expect lines[0].contains("Day 1 {time}  paused")
-  expect lines[15 + Int(spring)].starts_with("▸{spring.title}")
-  expect lines[21] == " {news.text}" and game.app.news == news
+  screen = game.screen()
+  expect screen.header().contains("Day 1 {time}  paused")
+  expect screen.geyser(spring).starts_with("▸{spring.title}")
+  expect screen.news() == "{news.text}" and game.app.news == news
 }
 
 fn without_last_calls(seed: u32) -> Game {
@@ -155,7 +155,7 @@ test "a last call comes by the forecast that the marks give" {
   var game = Game.with_seed(3)
   _ = game.press("{down}cmmccm")
   expect_stop(edit game, "08:22", :bellows, last_call("Bellows", "08:52"))
-  expect game.press("{down}f").lines()[21] == " Cauldron is expected at 09:15."
+  expect game.press("{down}f").news() == "Cauldron is expected at 09:15."
   expect_stop(edit game, "08:25", :cauldron, no_window("Cauldron"))
   expect_stop(edit game, "08:26", :dervish, last_call("Dervish", "08:56"))
 }
@@ -180,9 +180,9 @@ test "last calls begin on" {
 
 test "l turns last calls off and on, and one that came while they were off is spent" {
   var game = Game.with_seed(80)
-  expect game.press("l").lines()[21] == " Last calls are off."
+  expect game.press("l").news() == "Last calls are off."
   expect_stop(edit game, "08:45", :bellows, no_window("Bellows"))
-  expect game.press("l").lines()[21] == " Last calls are on."
+  expect game.press("l").news() == "Last calls are on."
   expect_stop(edit game, "08:45", :ember, no_window("Ember"))
   expect_stop(edit game, "09:21", :abbot, no_window("Abbot"))
 }
@@ -223,10 +223,11 @@ test "a last call shows the posted window, which stays until f's draft is posted
   game.press_n()
   expect_stop(edit game, "08:17", :ember, last_call("Ember", "08:47"))
   expect game.screen().contains("Posted for Ember: 08:20–08:40")
-  expect game.press("\r").lines()[21] == " Visitors need more notice than that."
-  lines = game.press("f").lines()
-  expect lines[19].ends_with(" 08:20–08:40") and lines[20].contains("Draft for Ember: 08:37–08:57")
-  expect game.press("\r").lines()[19].ends_with(" 08:37–08:57")
+  expect game.press("\r").news() == "Visitors need more notice than that."
+  screen = game.press("f")
+  expect screen.geyser(:ember).ends_with(" 08:20–08:40")
+    and screen.draft_line().contains("Draft for Ember: 08:37–08:57")
+  expect game.press("\r").geyser(:ember).ends_with(" 08:37–08:57")
 }
 
 // Returns a game that's stopped for Abbot's window, with Dervish's last call to come in that

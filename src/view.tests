@@ -1,8 +1,14 @@
 import ./game { Game, down, left, right, up }
 import ./game_time { Clocked, at }
 import ./history { next_start }
+import ./screen { Screen }
 import ./springs { Spring }
 import ./window { Width, Window }
+
+// The rows of the intervals page.
+const first_plot_row = 1
+const axis_row = 10
+const legend_row = 11
 
 test "keys choose a geyser, shape a window, post it and take it down" {
   var game = Game.new()
@@ -13,7 +19,7 @@ test "keys choose a geyser, shape a window, post it and take it down" {
   expect posted.opens == suggested + 30 + 5 + 1 + 5 and posted.width is :ten
   span = clock.span(posted, game.app.season.now())
   expect screen.contains("Posted for Bellows: {span} (10 min), worth 60")
-  expect screen.lines().any(line => line.starts_with("▸Bellows") and line.count("█") == 2)
+  expect screen.geyser(:bellows).starts_with("▸Bellows") and screen.geyser(:bellows).count("█") == 2
   expect game.press("x").contains("The sign at Bellows is blank.")
   expect game.app.season.stand(:bellows).window is none
 }
@@ -47,11 +53,11 @@ test "the arrows go round the geysers, and bring back a posted window as the dra
 
 test "the header shows the trust and the score" {
   var game = Game.with_seed(3, 1)
-  expect game.screen().lines()[0].ends_with("Trust 60%  Score 0")
+  expect game.screen().header().ends_with("Trust 60%  Score 0")
   game.app.draft = Window { opens: next_start(game.app.season, :abbot), width: :five }
   game.app.post()
   while game.app.season.stand(:abbot).window is not none { game.app.pass_minute() }
-  expect game.screen().lines()[0].ends_with("Trust 64%  Score 155")
+  expect game.screen().header().ends_with("Trust 64%  Score 155")
 }
 
 test "holding Enter while the clock runs draws no more visitors than trust allows" {
@@ -81,19 +87,20 @@ test "x takes down the chosen geyser's window, and no other" {
 
 test "the board scrolls to follow a draft that's far ahead" {
   var game = Game.new()
-  screen = game.press(">".repeat(20))
-  expect screen.lines().any(line => line.starts_with("▸Abbot") and line.contains("▒▒▒▒"))
+  row = game.press(">".repeat(20)).geyser(:abbot)
+  expect row.starts_with("▸Abbot") and row.contains("▒▒▒▒")
 }
 
 test "a window that opens tomorrow has its day in the draft's line, the status and the news" {
   var game = Game.with_seed(11)
   worth = "(20 min), worth 35 and up to 25 in tips"
-  expect game.press("{">".repeat(30)}...").lines()[20] == " Draft for Abbot: 23:55–00:15 {worth}"
-  expect game.press(right.repeat(2)).lines()[20] == " Draft for Abbot: Day 2 00:05–00:25 {worth}"
-  lines = game.press("\r").lines()
-  expect lines[20] == " Posted for Abbot: Day 2 00:05–00:25 {worth}"
-  expect lines[15].starts_with("▸Abbot") and lines[15].ends_with(" Day 2 00:05–00:25 ★")
-  expect lines[21] == " The sign at Abbot says: next eruption expected at Day 2 00:05–00:25."
+  expect game.press("{">".repeat(30)}...").draft_line() == "Draft for Abbot: 23:55–00:15 {worth}"
+  expect game.press(right.repeat(2)).draft_line() == "Draft for Abbot: Day 2 00:05–00:25 {worth}"
+  screen = game.press("\r")
+  expect screen.draft_line() == "Posted for Abbot: Day 2 00:05–00:25 {worth}"
+  expect screen.geyser(:abbot).starts_with("▸Abbot")
+    and screen.geyser(:abbot).ends_with(" Day 2 00:05–00:25 ★")
+  expect screen.news() == "The sign at Abbot says: next eruption expected at Day 2 00:05–00:25."
 }
 
 test "the last day of the longest season fits the smallest screen, with the longest name" {
@@ -101,10 +108,11 @@ test "the last day of the longest season fits the smallest screen, with the long
   width = each(Width.all)
   game.app.select(:cauldron)
   game.app.draft = Window { opens: game.app.season.last_minute - 60, width }
-  lines = game.press("\r").lines()
+  screen = game.press("\r")
   span = "Day 31 07:00–{clock.time_of_day(7 * 60 + width.minutes)}"
-  expect lines[17].ends_with("{span} ★") and lines[21].ends_with("{span}.")
-  expect lines[20].starts_with(" Posted for Cauldron: {span}") and lines[20].ends_with(" in tips")
+  expect screen.geyser(:cauldron).ends_with("{span} ★") and screen.news().ends_with("{span}.")
+  expect screen.draft_line().starts_with("Posted for Cauldron: {span}")
+    and screen.draft_line().ends_with(" in tips")
 }
 
 test "the clock runs only after Space, and stops again" {
@@ -168,12 +176,12 @@ test "the whole legend of the intervals fits the smallest screen, with any sprin
   spring = each(Spring.all)
   (game.app.selected, game.app.compared) = (spring.shifted(1), spring)
   key = "○ never  ◐ once  ● more  * mixed  ━ waited  ░ draft"
-  expect game.press("2").lines()[13] == " Meanwhile {spring.title} erupted: {key}"
+  expect game.press("2").page()[legend_row] == " Meanwhile {spring.title} erupted: {key}"
 }
 
 test "m marks water, then heat, then nothing, and the survey draws only the player's marks" {
   var game = Game.new()
-  expect game.press("4").count("●") == 2
+  expect game.press("4").text.count("●") == 2
   expect game.press("m").contains("●≈≈≈≈≈≈≈≈●")
   expect game.press("m").contains("●━━━━━━━━●")
   expect game.press("m").contains("Abbot and Bellows: nothing")
@@ -184,7 +192,7 @@ test "the survey shows the real connections once the season is over" {
   game.app.run_to_end()
   screen = game.screen()
   expect screen.contains("What was really down there")
-  expect screen.count("water    nothing") + screen.count("heat     nothing") == 3
+  expect screen.text.count("water    nothing") + screen.text.count("heat     nothing") == 3
 }
 
 test "the survey's result says of each pair what was there, what was marked and what that earned" {
@@ -228,10 +236,12 @@ test "? explains the game" {
 
 test "the hints and the guide explain the forecast and last calls on the smallest screen" {
   var game = Game.new()
-  lines = game.press("?").lines()
-  expect lines[2].starts_with(" Watch") and lines[12].starts_with(" Forecast  ◆")
-  expect lines[13].ends_with("for a last call. l turns those off.")
-  expect lines[22].contains("  f forecast  ") and lines[22].ends_with("  l last calls")
+  screen = game.press("?")
+  [first, .., last_but_one, last] = screen.page() else panic("the page is too short")
+  expect first.starts_with(" Watch") and last_but_one.starts_with(" Forecast  ◆")
+  expect last.ends_with("for a last call. l turns those off.")
+  expect screen.first_hints().contains("  f forecast  ")
+    and screen.first_hints().ends_with("  l last calls")
 }
 
 type Step = key(u8) | wait(u8) | resize(u8, u8)
@@ -292,7 +302,7 @@ fn draft_span(game: Game) -> Text { clock.span(game.app.draft, game.app.season.n
 test "the suggested draft is around the forecast, and f brings a draft back to it" {
   var game = Game.with_seed(3)
   expect game.press(down).contains("Draft for Bellows: 08:27–08:47")
-  expect game.press("f").lines()[21] == " Bellows is expected at 08:37."
+  expect game.press("f").news() == "Bellows is expected at 08:37."
   expect game.press("--{right}f").contains("Draft for Bellows: 08:35–08:40")
   expect game.press(down).contains("Draft for Cauldron: 08:20–08:40")
   for words in [
@@ -301,7 +311,7 @@ test "the suggested draft is around the forecast, and f brings a draft back to i
     "Ember is expected at 11:04.",
     "Abbot is expected at 10:46.",
   ] {
-    expect game.press("f{down}").lines()[21] == " {words}"
+    expect game.press("f{down}").news() == "{words}"
   }
 }
 
@@ -314,18 +324,18 @@ test "marks change the forecast, but the draft waits for f" {
   var game = Game.with_seed(3)
   _ = game.press("{down}{marking}")
   expect draft_span(game) == "08:27–08:47"
-  expect game.press("f").lines()[21] == " Bellows is expected at {time}."
+  expect game.press("f").news() == "Bellows is expected at {time}."
   expect draft_span(game) == span
 }
 
 test "a geyser was expected once its forecast has passed, and not in that very minute" {
   var game = Game.with_seed(11)
-  expect game.press("{down}{down}f").lines()[21] == " Cauldron was expected at 07:34."
+  expect game.press("{down}{down}f").news() == "Cauldron was expected at 07:34."
   expect draft_span(game) == "08:20–08:40"
   game.app.run_for(48)
-  expect game.press("{up}f").lines()[21] == " Bellows is expected at 08:48."
+  expect game.press("{up}f").news() == "Bellows is expected at 08:48."
   game.app.pass_minute()
-  expect game.press("f").lines()[21] == " Bellows was expected at 08:48."
+  expect game.press("f").news() == "Bellows was expected at 08:48."
 }
 
 test "a forecast for tomorrow has its day" {
@@ -333,7 +343,7 @@ test "a forecast for tomorrow has its day" {
   while game.app.season.now() < at(22, 28) { game.press_n() }
   expect game.screen().contains("Day 1 22:28")
   expect game.screen().contains("Draft for Cauldron: Day 2 03:48–04:08")
-  expect game.press("f").lines()[21] == " Cauldron is expected at Day 2 03:58."
+  expect game.press("f").news() == "Cauldron is expected at Day 2 03:58."
 }
 
 // Presses n until it stops on Abbot at that time of day 1.
@@ -363,8 +373,8 @@ test "right marks make a long rest's first draft too soon, and its last call cor
 }
 
 // Returns the columns of the intervals page's plot that are shaded.
-fn shaded_columns(screen: Str) -> List<Int> {
-  rows = screen.lines()[3..12].map(line => line.pad_end(80).char_list())
+fn shaded_columns(screen: Screen) -> List<Int> {
+  rows = screen.page()[first_plot_row..axis_row].map(line => line.pad_end(80).char_list())
   List.filled_by(80, column => column).filter(column => rows.any(row => row[column] == '░'))
 }
 
@@ -373,12 +383,12 @@ test "the legend points to a draft that's past the plot's edge, until it comes i
   _ = game.press("l2")
   skip_to_abbot(edit game, "09:11")
   expect draft_span(game) == "12:21–12:41" and shaded_columns(game.screen()).is_empty()
-  expect game.screen().lines()[13].ends_with("━ waited  draft →")
+  expect game.screen().page()[legend_row].ends_with("━ waited  draft →")
 
   legend = " Meanwhile Cauldron erupted: ○ never  ◐ once  ● more  * mixed  ━ waited  "
-  expect game.press("cc").lines()[13] == "{legend}draft →"
-  expect game.press(",,,,,").lines()[13] == "{legend}draft →"
+  expect game.press("cc").page()[legend_row] == "{legend}draft →"
+  expect game.press(",,,,,").page()[legend_row] == "{legend}draft →"
   expect shaded_columns(game.screen()).is_empty()
-  expect game.press(",").lines()[13] == "{legend}░ draft"
+  expect game.press(",").page()[legend_row] == "{legend}░ draft"
   expect draft_span(game) == "12:15–12:35" and shaded_columns(game.screen()) == [57]
 }
