@@ -1,7 +1,18 @@
 import ./game_time { Clocked }
 import ./history as helpers { History }
+import ./screen { text_of }
 import ./springs { Spring }
 import ./window { Width, Window }
+
+// The page's rows on the smallest screen.
+const title_row = 0
+const first_plot_row = 1
+const first_log_row = 1
+const axis_row = 10
+const legend_row = 11
+
+// The longest eruptions are at the top.
+fn plot_row(duration: Int) -> Int { 13 - duration }
 
 fn page(app: App, columns: Int = 80) -> List<Text> {
   var frame = Frame.new((columns, 12))
@@ -27,8 +38,8 @@ test "each cycle is a dot in the row for its duration, and there are no other do
   for duration in 4..=12 {
     matching = cycles.filter(cycle => cycle.eruption.duration == duration)
     expected = Set.of(matching.map(cycle => 9 + cycle.interval / 8))
-    expect lines[13 - duration].contains("{duration} min │")
-    expect Set.of(dot_columns(lines[13 - duration])) == expected
+    expect lines[plot_row(duration)].contains("{duration} min │")
+    expect Set.of(dot_columns(lines[plot_row(duration)])) == expected
   }
 }
 
@@ -36,8 +47,10 @@ test "the latest eruption's row is marked, and heads the log" {
   app = App.new(3, 1)
   latest = app.season.notebook.eruptions(:abbot).last() else panic("it has erupted")
   lines = page(app)
-  expect lines[13 - latest.duration].starts_with("▸")
-  expect lines[1].ends_with("{clock.time_of_day(latest.start)}   {latest.duration} min     ?")
+  expect lines[plot_row(latest.duration)].starts_with("▸")
+  expect lines[first_log_row].ends_with(
+    "{clock.time_of_day(latest.start)}   {latest.duration} min     ?"
+  )
 }
 
 test "no row is marked while the eruption is still going" {
@@ -49,7 +62,7 @@ test "no row is marked while the eruption is still going" {
 // Returns the plot's dots, by their row and column.
 fn dots(lines: [Text]) -> Map<(Int, Int), Char> {
   var found = Map<(Int, Int), Char>()
-  for row in 1..=9 {
+  for row in first_plot_row..axis_row {
     for column in dot_columns(lines[row]) { found[(row, column)] = lines[row].char_list()[column] }
   }
 
@@ -77,7 +90,7 @@ fn expected_dots(
       if history.starts_at(compared, minute) { times += 1 }
     }
 
-    cell = (13 - (burst.end - burst.start), 9 + (next.start - burst.start) / minutes_per_column)
+    cell = (plot_row(burst.end - burst.start), 9 + (next.start - burst.start) / minutes_per_column)
     counts.get_or_insert(cell, []).push(times)
   }
 
@@ -135,7 +148,7 @@ test "a cell whose dots are of different kinds is mixed, whichever came last" {
   expect app.compared is :abbot
   lines = page(app)
   (duration, expected) = each((9, "◐*◐"), (6, "*○"), (4, "○"))
-  row = lines[13 - duration]
+  row = lines[plot_row(duration)]
   expect dot_columns(row).map(column => "{row.char_list()[column]}").join("") == expected
 }
 
@@ -161,9 +174,7 @@ fn expected_log(history: History, spring: Spring) -> List<List<Text>> {
 }
 
 fn log_words(line: Str) -> List<Text> {
-  var log = ""
-  for char in line.char_list()[60..] { log.push_char(char) }
-  log.words().map(word => "{word}")
+  text_of(line.char_list()[60..]).words().map(word => "{word}")
 }
 
 test "the log says when each eruption began, how long it lasted and how soon the next began" (
@@ -177,8 +188,8 @@ test "the log says when each eruption began, how long it lasted and how soon the
     app.select(spring)
     expected = expected_log(history, spring)
     lines = page(app)
-    expect lines[0].starts_with(" {spring.title}: ")
-    expect lines[1..1 + expected.size].map(line => log_words(line)) == expected
+    expect lines[title_row].starts_with(" {spring.title}: ")
+    expect lines[first_log_row..][..expected.size].map(line => log_words(line)) == expected
   }
 }
 
@@ -187,9 +198,11 @@ test "the axis, the draft and the wait so far are on the same scale as the dots"
   var app = App.new(3, 1)
   app.draft = Window { opens: app.season.now() - 50 + 120, width: :sixty }
   lines = page(app)
-  expect lines[5].starts_with("▸ 8 min │━━━━━━·········░░░░░░░░······◐···················  ")
-  expect lines[10].starts_with("        └───────┴1h─────┴2h────┴3h─────┴4h────┴5h─────┴6h─  ")
-  expect lines[11]
+  expect lines[plot_row(8)].starts_with(
+    "▸ 8 min │━━━━━━·········░░░░░░░░······◐···················  "
+  )
+  expect lines[axis_row].starts_with("        └───────┴1h─────┴2h────┴3h─────┴4h────┴5h─────┴6h─  ")
+  expect lines[legend_row]
     == " Meanwhile Bellows erupted: ○ never  ◐ once  ● more  * mixed  ━ waited  ░ draft"
 }
 
@@ -208,11 +221,12 @@ test "on a larger screen, each dot is still beside its duration and above its in
       if burst.end - burst.start == duration { expected.add(9 + (next.start - burst.start) / 4) }
     }
 
-    line = lines[3 * (13 - duration)]
+    line = lines[3 * plot_row(duration)]
     expect line.contains(" {duration} min │") and Set.of(dot_columns(line)) == expected
   }
 
-  expect lines[28].starts_with("        └───────────────┴1h────────────┴2h")
+  below_plot = 3 * plot_row(4) + 1
+  expect lines[below_plot].starts_with("        └───────────────┴1h────────────┴2h")
 }
 
 // Tries a draft at each of these distances from the first minute that's past the plot's edge.

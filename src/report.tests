@@ -68,7 +68,7 @@ test "the report counts every decided window, and only the correct ones' visitor
   draw(edit frame, season, :abbot)
 
   // Trust was 60% and then 56%, so 30 visitors came and then 28.
-  expect frame.text().lines()[4..] == [
+  expect frame.text().lines().last_items(3) == [
     " Dervish       0 points   0 of 0 windows came true, for 0 visitors",
     " Ember       308 points   2 of 3 windows came true, for 58 visitors",
     " Survey     -100 points",

@@ -1,6 +1,13 @@
 import ./game_time { Clocked }
 import ./window { Window }
 
+// The picture's rows on the smallest screen.
+const mid_sky_row = 3
+const low_sky_row = 6
+const sky_rows = 8
+const boardwalk_row = 10
+const signs_row = 11
+
 fn picture(season: Season) -> List<Text> {
   var frame = Frame.new((80, 12))
   draw(edit frame, season, :abbot)
@@ -9,7 +16,13 @@ fn picture(season: Season) -> List<Text> {
 
 fn steam_cells(heat: Int, steam: Int) -> Int {
   var frame = Frame.new((20, 12)), rng = random.new(1)
-  draw_steam(edit frame, Sky { rows: 8, now: 0 }, 10, Chamber { water: 0, heat, steam }, edit rng)
+  draw_steam(
+    edit frame,
+    Sky { rows: sky_rows, now: 0 },
+    10,
+    Chamber { water: 0, heat, steam },
+    edit rng,
+  )
   frame.text().count("░") + frame.text().count("▒")
 }
 
@@ -35,17 +48,18 @@ test "visitors wait on the boardwalk, and cheer under the plume" {
   spring = Spring.all.min_by(it => future.chamber(it).water) else panic("there are five springs")
   while not future.chamber(spring).is_erupting { future = future.next() }
   season.post(spring, Window { opens: future.now, width: :five })
-  expect picture(season)[10].is_blank()
+  expect picture(season)[boardwalk_row].is_blank()
 
   season.run_until(future.now - 1)
-  expect picture(season)[10].trim() == "iiiiiiii 30"
+  expect picture(season)[boardwalk_row].trim() == "iiiiiiii 30"
 
   season.pass_minute()
-  expect picture(season)[10].trim() == "YYYYYYYY 30"
-  expect picture(season)[3].contains("██") and picture(season)[11].contains("{spring.title} 100°")
+  expect picture(season)[boardwalk_row].trim() == "YYYYYYYY 30"
+  expect picture(season)[mid_sky_row].contains("██")
+    and picture(season)[signs_row].contains("{spring.title} 100°")
 
   while season.field.chamber(spring).is_erupting { season.pass_minute() }
-  expect picture(season)[10].is_blank()
+  expect picture(season)[boardwalk_row].is_blank()
 }
 
 // Two spaces or more set the crowds apart, so it's plain whose each number is.
@@ -91,10 +105,10 @@ test "each geyser shows its own pool and temperature, and a plume just while it 
   bars = " ▁▂▃▄▅▆▇█".char_list()
   for at, chamber in season.field.chambers {
     cells = lines.map(line => line.pad_end(80).char_list()[8 + 16 * at])
-    expect cells[8..10].sum(cell => bars.find(cell) else panic("not a bar"))
+    expect cells[sky_rows..boardwalk_row].sum(cell => bars.find(cell) else panic("not a bar"))
       == chamber.water * 16 / 10_000
-    expect lines[11].contains(" {Spring.all[at].title} {70 + chamber.heat * 30 / 10_000}°")
-    expect (cells[6] == '█') == chamber.is_erupting
+    expect lines[signs_row].contains(" {Spring.all[at].title} {70 + chamber.heat * 30 / 10_000}°")
+    expect (cells[low_sky_row] == '█') == chamber.is_erupting
   }
 }
 
@@ -106,8 +120,8 @@ test "the steam over each geyser is its own chamber's" (seed: u32, minutes_playe
     if chamber.is_erupting { continue }
     middle = 8 + 16 * at
     var alone = Frame.new((80, 12)), rng = random.stream(season.now(), at)
-    draw_steam(edit alone, Sky { rows: 8, now: 0 }, middle, chamber, edit rng)
-    for row in 0..8 {
+    draw_steam(edit alone, Sky { rows: sky_rows, now: 0 }, middle, chamber, edit rng)
+    for row in 0..sky_rows {
       expect steam_near(lines[row], middle) == steam_near(alone.text().lines()[row], middle)
     }
   }

@@ -2,6 +2,13 @@ import ./game_time { Clocked }
 import ./history as helpers { History }
 import ./plumbing { Link }
 
+// The page's rows on the smallest screen. Each trace is four rows high.
+const pool_top_row = 1
+const marks_row = 5
+const heat_top_row = 6
+const others_row = 10
+const hours_row = 11
+
 // Returns the page's cells, by row and then by column.
 fn page(app: App) -> List<List<Char>> {
   var frame = Frame.new((80, 12))
@@ -10,7 +17,7 @@ fn page(app: App) -> List<List<Char>> {
 }
 
 fn bar_height(cells: [List<Char>], link: Link, column: Int) -> Int {
-  top = if link is :water { 1 } else { 6 }
+  top = if link is :water { pool_top_row } else { heat_top_row }
   cells[top..top + 4].sum(row => " ▁▂▃▄▅▆▇█".char_list().find(row[column]) else panic("not a bar"))
 }
 
@@ -30,7 +37,7 @@ test "a trace dips only under an eruption of the spring itself, or of one that s
         // column.
         last = app.season.now() - (78 - column) * 5
         if was_erupting(app.season.notebook, spring, last - 5, last) { continue }
-        expect thief is not none and cells[5][column - 1..column + 1].has('┊')
+        expect thief is not none and cells[marks_row][column - 1..column + 1].has('┊')
         stolen_dips += 1
       }
     }
@@ -62,8 +69,9 @@ test "the traces show the real gauges, and who else was really erupting" (
         it => it != selected and [0, 1, 2, 3, 4].any(ago => history.is_erupting(it, last - ago))
       )
       shown = if others.has(app.compared) { some(app.compared) } else { others.first() }
-      expect cells[5][column] == if others.has(app.compared) { '┊' } else { ' ' }
-      expect "{cells[10][column]}" == if shown is some(other) { other.title[..1] } else { " " }
+      expect cells[marks_row][column] == if others.has(app.compared) { '┊' } else { ' ' }
+      expect "{cells[others_row][column]}"
+        == if shown is some(other) { other.title[..1] } else { " " }
     }
   }
 }
@@ -71,6 +79,6 @@ test "the traces show the real gauges, and who else was really erupting" (
 test "the hours are marked where they begin" {
   var frame = Frame.new((80, 12))
   draw(edit frame, App.new(1, 1))
-  expect frame.text().lines()[11]
+  expect frame.text().lines()[hours_row]
     == "       6h ago      5h ago      4h ago      3h ago      2h ago      1h ago"
 }
