@@ -1,11 +1,7 @@
+import ./game { Game }
 import ./game_time { Clocked }
 import ./history as helpers { History, next_start }
 import ./plain_forecast { plain_forecasts }
-
-fn App.skip_to_stop(edit self) {
-  @skip()
-  while @minute_length() is not none { @pass_minute() }
-}
 
 test "the draft can always be posted, however far back it's pushed" {
   var app = App.new(1, 1)
@@ -47,11 +43,10 @@ test "the draft is resized around its middle, and stops at the narrowest" {
 }
 
 test "with last calls off, skipping stops at the geyser whose eruption has just ended" {
-  var app = App.new(u32(each(0..5)), 1)
-  app.toggle_last_calls()
-  app.skip_to_stop()
-  last = app.season.notebook.eruptions(app.selected).last() else panic("it has erupted")
-  expect app.pace is :paused and last.start + last.duration == app.season.now()
+  var game = Game.without_last_calls(u32(each(0..5)), days: 1)
+  game.press_n()
+  last = game.app.season.notebook.eruptions(game.app.selected).last() else panic("it has erupted")
+  expect game.app.pace is :paused and last.start + last.duration == game.app.season.now()
 }
 
 // Returns the first minute after this one at which an eruption ends or a window runs out, and the
@@ -77,54 +72,57 @@ test "with last calls off, skipping stops at the first eruption to end or window
   seed: u32,
   posts: List<(Spring, u8, Width)>,
 ) {
-  var app = App.new(seed, 1)
-  app.toggle_last_calls()
-  history = History.new(seed, app.season.now() + 1440)
+  var game = Game.without_last_calls(seed, days: 1)
+  history = History.new(seed, game.app.season.now() + 1440)
   for (spring, lead, width) in posts.first_items(10) {
-    app.season.post(spring, Window { opens: app.season.now() + 20 + lead % 40, width }) catch _ {}
+    game.app.season.post(spring, Window {
+      opens: game.app.season.now() + 20 + lead % 40,
+      width,
+    }) catch _ {}
   }
 
   for _ in 0..8 {
-    (minute, springs) = next_stops(history, app.season)
+    (minute, springs) = next_stops(history, game.app.season)
     for spring in springs {
-      app.skip_to_stop()
-      expect (app.season.now(), app.selected) == (minute, spring) and app.pace is :paused
+      game.press_n()
+      expect (game.app.season.now(), game.app.selected) == (minute, spring)
+        and game.app.pace is :paused
     }
   }
 }
 
 // Returns a game in which Abbot's window runs out this long before its eruption of 11:38 starts.
 // The clock stands a minute before it runs out.
-fn about_to_run_out(minutes_before: Int) -> App {
-  var app = App.new(3, 1)
-  runs_out = next_start(app.season, :abbot) - minutes_before
-  app.season.post(:abbot, Window { opens: runs_out - 11, width: :ten })
-  app.select(:ember)
-  app.run_until(runs_out - 1)
-  app
+fn about_to_run_out(minutes_before: Int) -> Game {
+  var game = Game.with_seed(3, days: 1)
+  runs_out = next_start(game.app.season, :abbot) - minutes_before
+  game.app.season.post(:abbot, Window { opens: runs_out - 11, width: :ten })
+  game.app.select(:ember)
+  game.app.run_until(runs_out - 1)
+  game
 }
 
 test "skipping stops in the minute that a window runs out, at its geyser" {
-  var app = about_to_run_out(1)
-  app.skip_to_stop()
-  expect clock.time_of_day(app.season.now()) == "11:37" and app.selected is :abbot
+  var game = about_to_run_out(1)
+  game.press_n()
+  expect clock.time_of_day(game.app.season.now()) == "11:37" and game.app.selected is :abbot
 }
 
 test "if the geyser erupts just as its window runs out, skipping waits to see for how long" {
-  var app = about_to_run_out(0)
+  var game = about_to_run_out(0)
 
   // Cauldron's eruption is the first to end, and Abbot's lasts for 12 minutes.
-  app.skip_to_stop()
-  expect clock.time_of_day(app.season.now()) == "11:42" and app.selected is :cauldron
-  app.skip_to_stop()
-  expect clock.time_of_day(app.season.now()) == "11:50" and app.selected is :abbot
+  game.press_n()
+  expect clock.time_of_day(game.app.season.now()) == "11:42" and game.app.selected is :cauldron
+  game.press_n()
+  expect clock.time_of_day(game.app.season.now()) == "11:50" and game.app.selected is :abbot
 }
 
 test "a running clock isn't stopped by a window or an eruption" {
-  var app = about_to_run_out(1)
-  app.toggle_pause()
-  app.run_for(60)
-  expect app.pace is :running and app.selected is :ember
+  var game = about_to_run_out(1)
+  game.app.toggle_pause()
+  game.app.run_for(60)
+  expect game.app.pace is :running and game.app.selected is :ember
 }
 
 test "an open window is defended, with a reason" {
@@ -138,10 +136,11 @@ test "an open window is defended, with a reason" {
 }
 
 test "the clock stops when the season ends" {
-  var app = App.new(1, 1)
-  while not app.season.is_over() { app.skip_to_stop() }
-  app.toggle_pause()
-  expect app.minute_length() is none and clock.day_and_time(app.season.now()) == "Day 2 08:00"
+  var game = Game.with_seed(1, days: 1)
+  while not game.app.season.is_over() { game.press_n() }
+  game.app.toggle_pause()
+  expect game.app.minute_length() is none
+    and clock.day_and_time(game.app.season.now()) == "Day 2 08:00"
 }
 
 test "a spring is never compared with itself" (choices: List<Spring?>) {

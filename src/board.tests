@@ -1,3 +1,4 @@
+// The board, as the warden sees it in a game. With seed 3, Abbot first erupts at 11:38.
 import ./app { News, Tone }
 import ./game { Game }
 import ./game_time { Clocked, at }
@@ -6,17 +7,10 @@ import ./plain_forecast { plain_forecasts }
 import ./plumbing { Link }
 import ./screen { geyser_row }
 
-// Returns a game at 08:00 in which Abbot, and no other, has a window. Abbot next erupts at 11:38.
-fn game_with_window(hour: Int, minute: Int) -> Game {
+test "a window says OPEN from the minute that it opens until it's decided" {
   var game = Game.with_seed(3, days: 1)
   expect next_start(game.app.season, :abbot) == at(11, 38)
-  game.app.draft = Window { opens: at(hour, minute), width: :twenty }
-  game.app.post()
-  game
-}
-
-test "a window says OPEN from the minute that it opens until it's decided" {
-  var game = game_with_window(11, 25)
+  game.post(:abbot, at(11, 25))
   while game.app.season.now() < at(11, 38) {
     expected: Text = if game.app.season.now() < at(11, 25) {
       "11:25–11:45 ★"
@@ -33,14 +27,12 @@ test "a window says OPEN from the minute that it opens until it's decided" {
 
 // Returns a game at 23:30 on day 1 with a window, at a geyser that won't erupt by 00:02.
 fn game_near_midnight(seed: u32, opens: Int) -> Game {
-  var game = Game.with_seed(seed, days: 2)
+  var game = Game.with_seed(seed)
   game.app.run_until(at(23, 30))
-  game.app.select(
+  spring =
     Spring.all.max_by(it => next_start(game.app.season, it)) else panic("there are five springs")
-  )
-  expect next_start(game.app.season, game.app.selected) > at(24, 2)
-  game.app.draft = Window { opens, width: :twenty }
-  game.app.post()
+  expect next_start(game.app.season, spring) > at(24, 2)
+  game.post(spring, opens)
   game
 }
 
@@ -85,7 +77,8 @@ test "the board and the news say how a window turned out" {
       Tone.bad,
     ),
   )
-  var game = game_with_window(hour, minute)
+  var game = Game.with_seed(3, days: 1)
+  game.post(:abbot, at(hour, minute))
   game.app.run_until(decided_at - 1)
   expect not game.screen().status(:abbot).contains("no window")
   game.app.pass_minute()
@@ -93,7 +86,8 @@ test "the board and the news say how a window turned out" {
 }
 
 test "the board shows the latest window's result, and not an earlier one's" {
-  var game = game_with_window(8, 20)
+  var game = Game.with_seed(3, days: 1)
+  game.post(:abbot, at(8, 20))
   game.app.run_until(at(9, 0))
   expect game.screen().status(:abbot) == "no window  ✗ late"
   game.app.season.post(:abbot, Window { opens: at(11, 38), width: :five })
@@ -103,7 +97,8 @@ test "the board shows the latest window's result, and not an earlier one's" {
 }
 
 test "the window and the draft lie under their times" {
-  var game = game_with_window(9, 0)
+  var game = Game.with_seed(3, days: 1)
+  game.post(:abbot, at(9, 0))
   game.app.draft = Window { opens: at(10, 30), width: :thirty }
   screen = game.screen()
   expect screen.hours().starts_with("─────────────────08:00───────09:00───────10:00───────11:00──")
@@ -122,7 +117,8 @@ fn style_of(edit game: Game, spring: Spring, glyph: Str) -> Style {
 }
 
 test "a window turns green when it opens" {
-  var game = game_with_window(9, 0)
+  var game = Game.with_seed(3, days: 1)
+  game.post(:abbot, at(9, 0))
   (minute, style) = each((at(8, 59), Style { color: :cyan }), (at(9, 0), styles.good))
   game.app.run_until(minute)
   expect style_of(edit game, :abbot, "█") == style
@@ -149,7 +145,7 @@ fn forecast_cell(edit game: Game, spring: Spring) -> Int? {
 }
 
 test "the forecast's cell moves as soon as a mark does, and the draft stays" {
-  var game = Game.with_seed(3, days: 2)
+  var game = Game.with_seed(3)
   game.app.select(:bellows)
   expect forecast_cell(edit game, :bellows) == at(8, 35)
   game.app.season.mark(:bellows, :cauldron, :heat)

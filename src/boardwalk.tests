@@ -20,8 +20,8 @@ test "a crowd of 44 at Ember has both of its digits" {
 }
 
 test "a full crowd at Ember has its number" {
-  var game = Game.with_seed(249)
-  game.open()
+  var game = Game.without_last_calls(249)
+  game.post_all_suggestions()
   game.post_at_stops(13)
   expect game.press("{up}--<.\r").contains("Posted for Ember: 15:30–15:35")
   game.post_at_stops(5)
@@ -53,7 +53,7 @@ test "the field shows how many visitors each geyser has, all day and at any size
   extra_rows: u8,
 ) {
   set_time_limit(120s)
-  var game = Game.with_seed(seed, 1)
+  var game = Game.with_seed(seed, days: 1)
   game.session.resize((80 + Int(extra_columns), 24 + Int(extra_rows) / 8))
 
   // A warden who's always right, to the minute, draws the biggest crowds.

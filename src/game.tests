@@ -1,10 +1,14 @@
-// A game that tests play by its keys. A Session runs the view with no terminal.
+// A game that tests play by its keys, at 80 by 24 until it's resized. A Session runs the view with
+// no terminal. screen.tests reads what it shows, and game_time.tests moves its clock without keys.
 import extra/term_ui as ui
 import extra/tui { Frame }
 import ./app { App }
+import ./clock
 import ./screen { Screen }
 import ./season { Days }
+import ./springs { Spring }
 import ./view
+import ./window { Width, Window }
 
 pub const down = "\x1b[B"
 pub const up = "\x1b[A"
@@ -13,12 +17,14 @@ pub const right = "\x1b[C"
 
 pub data Game { app: App, session: ui.Session }
 
-pub fn Game.new(size: (Int, Int) = (80, 24)) -> Game {
-  Game { app: App.new(1, 1), session: ui.Session.new(size) }
-}
-
 pub fn Game.with_seed(seed: u32, days: Days = 2) -> Game {
   Game { app: App.new(seed, days), session: ui.Session.new((80, 24)) }
+}
+
+pub fn Game.without_last_calls(seed: u32, days: Days = 2) -> Game {
+  var game = Game.with_seed(seed, days)
+  _ = game.press("l")
+  game
 }
 
 // Returns the screen with its styles.
@@ -53,8 +59,25 @@ pub fn Game.press_n(edit self) {
   while @app.minute_length() is not none { @app.pass_minute() }
 }
 
-// Turns last calls off, and posts the suggested draft for each geyser.
-pub fn Game.open(edit self) { _ = @press("l" + "\r{down}".repeat(5)) }
+// Presses n until it stops on that geyser in that minute.
+pub fn Game.skip_to(edit self, minute: Int, spring: Spring) {
+  while (@app.season.now(), @app.selected) != (minute, spring) {
+    expect @app.season.now() <= minute and not @app.season.is_over()
+    @press_n()
+  }
+
+  expect @screen().header().contains("{clock.day_and_time(minute)}  paused")
+}
+
+// Chooses a geyser, makes this window its draft and presses Enter.
+pub fn Game.post(edit self, spring: Spring, opens: Int, width: Width = :twenty) {
+  @app.select(spring)
+  @app.draft = Window { opens, width }
+  _ = @press("\r")
+}
+
+// Posts the suggested draft for each geyser.
+pub fn Game.post_all_suggestions(edit self) { _ = @press("\r{down}".repeat(5)) }
 
 // Posts the suggested draft at each of the next few stops.
 pub fn Game.post_at_stops(edit self, stops: Int) {
@@ -66,8 +89,8 @@ pub fn Game.post_at_stops(edit self, stops: Int) {
 
 // Plays until 15:39, when Ember has 44 visitors and Bellows has just had 19.
 pub fn Game.busy_afternoon() -> Game {
-  var game = Game.with_seed(73)
-  game.open()
+  var game = Game.without_last_calls(73)
+  game.post_all_suggestions()
   game.post_at_stops(9)
   game.press_n()
   expect game.press("--\r").contains("Posted for Ember: 15:36–15:41")

@@ -5,24 +5,6 @@ import ./season { minutes_per_day }
 import ./springs { Spring }
 import ./window { Width, Window, points }
 
-fn post(edit game: Game, spring: Spring, opens: Int, width: Width = :twenty) {
-  game.app.select(spring)
-  game.app.draft = Window { opens, width }
-  _ = game.press("\r")
-}
-
-fn game_with_window(spring: Spring, opens: Int, width: Width = :twenty) -> Game {
-  var game = Game.with_seed(80)
-  post(edit game, spring, opens, width)
-  game
-}
-
-// Presses n until it stops in that minute.
-fn skip_to(edit game: Game, minute: Int) {
-  while game.app.season.now() < minute { game.press_n() }
-  expect game.app.season.now() == minute
-}
-
 // Returns the visitors and the score, once that geyser's window has been decided.
 fn earnings(edit game: Game, spring: Spring) -> (Int, Int) {
   while game.app.season.stand(spring).window is not none { game.press_n() }
@@ -31,7 +13,8 @@ fn earnings(edit game: Game, spring: Spring) -> (Int, Int) {
 }
 
 test "a window that's posted 60 minutes ahead has a star, before it opens and after" {
-  var game = game_with_window(:abbot, at(9, 0))
+  var game = Game.with_seed(80)
+  game.post(:abbot, at(9, 0))
   expect game.screen().status(:abbot) == "09:00–09:20 ★"
   game.app.run_until(at(8, 59))
   expect game.screen().status(:abbot) == "09:00–09:20 ★"
@@ -40,9 +23,10 @@ test "a window that's posted 60 minutes ahead has a star, before it opens and af
 }
 
 test "the bonus is in the news, the board, the score and the report, and not the draft's line" {
-  var game = game_with_window(:abbot, at(9, 0))
+  var game = Game.with_seed(80)
+  game.post(:abbot, at(9, 0))
   expect game.screen().draft_line().ends_with("09:00–09:20 (20 min), worth 35 and up to 25 in tips")
-  skip_to(edit game, at(9, 21))
+  game.skip_to(at(9, 21), :abbot)
   screen = game.screen()
   expect screen.news() == "Abbot erupts on time, in front of 14 visitors! +57"
   expect screen.header().ends_with("Trust 64%  Score 57")
@@ -60,14 +44,16 @@ test "each width has its own bonus" {
     (Width.forty_five, 6, 18),
     (Width.sixty, 3, 8),
   )
-  var game = game_with_window(:cauldron, at(9, 23), width)
+  var game = Game.with_seed(80)
+  game.post(:cauldron, at(9, 23), width)
   expect earnings(edit game, :cauldron) == (visitors, points)
 }
 
 test "a wrong window earns nothing for its star" {
-  var game = game_with_window(:abbot, at(9, 10))
+  var game = Game.with_seed(80)
+  game.post(:abbot, at(9, 10))
   expect game.screen().status(:abbot) == "09:10–09:30 ★"
-  skip_to(edit game, at(9, 21))
+  game.skip_to(at(9, 21), :abbot)
   screen = game.screen()
   expect screen.news() == "Abbot erupts 1 minute before its window."
   expect screen.header().ends_with("Trust 52%  Score 0")
@@ -75,7 +61,8 @@ test "a wrong window earns nothing for its star" {
 }
 
 test "59 minutes isn't good notice" {
-  var game = game_with_window(:abbot, at(8, 59))
+  var game = Game.with_seed(80)
+  game.post(:abbot, at(8, 59))
   expect game.screen().status(:abbot) == "08:59–09:19"
   expect earnings(edit game, :abbot) == (14, 49)
 }
@@ -89,15 +76,17 @@ test "at a last call, the star and the bonus stay just if the sign is never chan
     ("x\r", "09:00–09:20", 49),
     ("+\r", "09:00–09:30", 28),
   )
-  var game = game_with_window(:abbot, at(9, 0))
-  skip_to(edit game, at(8, 40))
+  var game = Game.with_seed(80)
+  game.post(:abbot, at(9, 0))
+  game.skip_to(at(8, 40), :abbot)
   _ = game.press(keys)
   expect game.screen().status(:abbot) == sign
   expect earnings(edit game, :abbot).1 == points
 }
 
 test "a refused post leaves the star" {
-  var game = game_with_window(:abbot, at(9, 0))
+  var game = Game.with_seed(80)
+  game.post(:abbot, at(9, 0))
   (now, opens, refusal, sign) = each(
     (at(8, 41), at(9, 0), "Visitors need more notice than that.", "09:00–09:20 ★"),
     (at(8, 41), at(8, 50), "Visitors need more notice than that.", "09:00–09:20 ★"),
@@ -105,34 +94,36 @@ test "a refused post leaves the star" {
     (at(9, 0), at(9, 30), "That window has opened, and can't be changed.", "09:00–09:20 OPEN ★"),
   )
   game.app.run_until(now)
-  post(edit game, :abbot, opens)
+  game.post(:abbot, opens)
   expect game.app.news.text == refusal and game.screen().status(:abbot) == sign
 }
 
 test "a window that's changed in good time has a star of its own" {
-  var game = game_with_window(:cauldron, at(10, 0))
-  skip_to(edit game, at(8, 6))
-  post(edit game, :cauldron, at(9, 23))
+  var game = Game.with_seed(80)
+  game.post(:cauldron, at(10, 0))
+  game.skip_to(at(8, 6), :bellows)
+  game.post(:cauldron, at(9, 23))
   expect game.screen().status(:cauldron) == "09:23–09:43 ★"
   expect earnings(edit game, :cauldron) == (15, 58)
 }
 
 test "a window that's spoiled and posted again has only its new notice" {
-  var game = game_with_window(:abbot, at(10, 0))
-  skip_to(edit game, at(9, 21))
-  post(edit game, :abbot, at(10, 0))
+  var game = Game.with_seed(80)
+  game.post(:abbot, at(10, 0))
+  game.skip_to(at(9, 21), :abbot)
+  game.post(:abbot, at(10, 0))
   expect game.screen().status(:abbot) == "10:00–10:20"
 }
 
 test "tomorrow's window has its day and its star in view" {
   var game = Game.with_seed(11)
-  skip_to(edit game, at(22, 28))
+  game.skip_to(at(22, 28), :cauldron)
   _ = game.press("\r")
   expect game.screen().status(:cauldron) == "Day 2 03:48–04:08 ★"
 }
 
 test "a two-digit day leaves the star in view, and covers none of the timeline" {
-  var game = Game.with_seed(80, 30)
+  var game = Game.with_seed(80, days: 30)
   timeline = game.screen().timeline(:ember)
   game.app.season.post(:ember, Window { opens: at(9 * 24, 0), width: :twenty })
   expect game.screen().geyser(:ember) == " Ember     {timeline}Day 10 00:00–00:20 ★"

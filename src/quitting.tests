@@ -45,7 +45,7 @@ test "in a small terminal, neither a y by itself nor a second q leaves" {
 }
 
 test "after the season, q quits at once in a small terminal too" {
-  var game = Game.with_seed(80, 1)
+  var game = Game.with_seed(80, days: 1)
   game.app.run_to_end()
   _ = game.resize((79, 24))
   _ = game.press("q")
@@ -59,7 +59,7 @@ type Step = q | y | n | escape | other(u8) | resize(u8, u8) | full_size | wait |
 test "at any sizes, only q and then y ends an unfinished season, and the game waits meanwhile" (
   steps: List<Step>,
 ) {
-  var game = Game.with_seed(80, 1), size = (80, 24), is_asked = false
+  var game = Game.with_seed(80, days: 1), size = (80, 24), is_asked = false
   _ = game.press(" ")
   for step in steps.first_items(40) {
     before = copy game.app

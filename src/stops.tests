@@ -32,14 +32,8 @@ fn expect_stop(edit game: Game, time: Str, spring: Spring, news: News) {
   expect screen.news() == "{news.text}" and game.app.news == news
 }
 
-fn without_last_calls(seed: u32) -> Game {
-  var game = Game.with_seed(seed)
-  _ = game.press("l")
-  game
-}
-
 test "n stops for each of two geysers that finish in one minute" {
-  var game = without_last_calls(80)
+  var game = Game.without_last_calls(80)
   expect_stop(edit game, "08:45", :bellows, no_window("Bellows"))
   suggested = game.app.draft
   expect_stop(edit game, "08:45", :ember, no_window("Ember"))
@@ -52,7 +46,7 @@ test "n stops for each of two geysers that finish in one minute" {
 }
 
 test "nothing that's done while the clock is paused loses a stop, or adds one" {
-  var game = without_last_calls(80)
+  var game = Game.without_last_calls(80)
   game.press_n()
 
   // The n after q only answers that the player is staying.
@@ -62,7 +56,7 @@ test "nothing that's done while the clock is paused loses a stop, or adds one" {
 }
 
 test "running the clock drops the stops that remain" {
-  var game = without_last_calls(80)
+  var game = Game.without_last_calls(80)
   game.press_n()
   (minutes, time) = each((5, "08:50"), (0, "08:45"))
   _ = game.press(" ")
@@ -73,7 +67,7 @@ test "running the clock drops the stops that remain" {
 
 // Bellows's and Dervish's windows will both run out at 08:41.
 fn game_with_five_windows() -> Game {
-  var game = without_last_calls(11)
+  var game = Game.without_last_calls(11)
   for opens in [at(8, 25), at(8, 20), at(9, 30), at(8, 20), at(9, 25)] {
     game.app.draft = Window { opens, width: :twenty }
     _ = game.press("\r{down}")
@@ -107,7 +101,7 @@ test "a stop gives its own geyser's result, though another has erupted since" {
 }
 
 test "a window that runs out as its geyser starts gets one stop, when the eruption ends" {
-  var game = without_last_calls(3)
+  var game = Game.without_last_calls(3)
   game.app.season.post(:abbot, Window { opens: at(11, 27), width: :ten })
   for _ in 0..5 { game.press_n() }
   expect_stop(edit game, "11:04", :ember, no_window("Ember"))
@@ -118,7 +112,7 @@ test "a window that runs out as its geyser starts gets one stop, when the erupti
 }
 
 test "the season's end drops the stops of its last minute, and gives its own news" {
-  var game = Game.with_seed(3, 1)
+  var game = Game.with_seed(3, days: 1)
   last_minute = game.app.season.last_minute
   game.app.run_until(last_minute - 26)
   for spring in Spring.all {
@@ -266,7 +260,7 @@ test "n alone brings the warden to every eruption's end once, with news of that 
   seed: u32,
   posts_drafts: Bool,
 ) {
-  var game = Game.with_seed(seed, 1), visits = List<(Int, Spring)>()
+  var game = Game.with_seed(seed, days: 1), visits = List<(Int, Spring)>()
   (opening, closing) = (game.app.season.now(), game.app.season.last_minute)
   loop {
     game.press_n()
@@ -432,7 +426,7 @@ fn take_in_both(edit game: Game, edit model: Model, step: Step) {
 }
 
 fn play_both(seed: u32, steps: [Step]) {
-  var game = Game.with_seed(seed, 1)
+  var game = Game.with_seed(seed, days: 1)
   season = Season.new(seed, 1)
   var model = Model { history: History.new(seed, season.last_minute + minutes_per_day), season }
   _ = model.spend_calls()

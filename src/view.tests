@@ -11,7 +11,7 @@ const axis_row = 10
 const legend_row = 11
 
 test "keys choose a geyser, shape a window, post it and take it down" {
-  var game = Game.new()
+  var game = Game.with_seed(1, days: 1)
   _ = game.press(down)
   suggested = game.app.draft.opens
   screen = game.press(">{right}..,-\r")
@@ -36,7 +36,7 @@ test "each key moves or resizes the draft by its own amount" {
     ("+", -5, 30),
     ("=", -5, 30),
   )
-  var game = Game.new()
+  var game = Game.with_seed(1, days: 1)
   _ = game.press(">")
   before = game.app.draft.opens
   _ = game.press(key)
@@ -44,7 +44,7 @@ test "each key moves or resizes the draft by its own amount" {
 }
 
 test "the arrows go round the geysers, and bring back a posted window as the draft" {
-  var game = Game.new()
+  var game = Game.with_seed(1, days: 1)
   _ = game.press(">>-\r")
   posted = game.app.draft
   expect game.press(up).contains("Draft for Ember")
@@ -52,7 +52,7 @@ test "the arrows go round the geysers, and bring back a posted window as the dra
 }
 
 test "the header shows the trust and the score" {
-  var game = Game.with_seed(3, 1)
+  var game = Game.with_seed(3, days: 1)
   expect game.screen().header().ends_with("Trust 60%  Score 0")
   game.app.draft = Window { opens: next_start(game.app.season, :abbot), width: :five }
   game.app.post()
@@ -61,7 +61,7 @@ test "the header shows the trust and the score" {
 }
 
 test "holding Enter while the clock runs draws no more visitors than trust allows" {
-  var game = Game.with_seed(3, 1)
+  var game = Game.with_seed(3, days: 1)
   _ = game.press("--<<<<<<< ")
 
   // The draft keeps 20 minutes ahead of the clock, so each Enter puts the window off by a minute.
@@ -75,8 +75,8 @@ test "holding Enter while the clock runs draws no more visitors than trust allow
 }
 
 test "x takes down the chosen geyser's window, and no other" {
-  var game = Game.new()
-  _ = game.press("\r{down}".repeat(5))
+  var game = Game.with_seed(1, days: 1)
+  game.post_all_suggestions()
   chosen = each(0..5)
   expected =
     [0, 1, 2, 3, 4].map(at => if at == chosen { none } else { game.app.season.stands[at].window })
@@ -86,7 +86,7 @@ test "x takes down the chosen geyser's window, and no other" {
 }
 
 test "the board scrolls to follow a draft that's far ahead" {
-  var game = Game.new()
+  var game = Game.with_seed(1, days: 1)
   row = game.press(">".repeat(20)).geyser(:abbot)
   expect row.starts_with("▸Abbot") and row.contains("▒▒▒▒")
 }
@@ -104,7 +104,7 @@ test "a window that opens tomorrow has its day in the draft's line, the status a
 }
 
 test "the last day of the longest season fits the smallest screen, with the longest name" {
-  var game = Game.with_seed(11, 30)
+  var game = Game.with_seed(11, days: 30)
   width = each(Width.all)
   game.app.select(:cauldron)
   game.app.draft = Window { opens: game.app.season.last_minute - 60, width }
@@ -116,7 +116,7 @@ test "the last day of the longest season fits the smallest screen, with the long
 }
 
 test "the clock runs only after Space, and stops again" {
-  var game = Game.new()
+  var game = Game.with_seed(1, days: 1)
   game.wait(10, 300ms)
   expect game.press(" ").contains("Day 1 08:00")
   game.wait(10, 300ms)
@@ -126,7 +126,7 @@ test "the clock runs only after Space, and stops again" {
 }
 
 test "with last calls off, n skips ahead until an eruption ends or a window runs out" {
-  var game = Game.with_seed(3, 1)
+  var game = Game.with_seed(3, days: 1)
   expect game.press("l--<<<<<<<\r").contains("08:20–08:25")
 
   // Cauldron's eruption ends a minute before Abbot's window runs out.
@@ -140,7 +140,7 @@ test "with last calls off, n skips ahead until an eruption ends or a window runs
 }
 
 test "the game waits while the terminal is too small" {
-  var game = Game.new()
+  var game = Game.with_seed(1, days: 1)
   _ = game.press(" ")
   game.session.resize(each((79, 24), (80, 23)))
   expect game.screen().contains("needs 80 columns")
@@ -157,7 +157,7 @@ test "each page has its own key, and Tab goes round them in order" {
     ("?", "A geyser erupts when"),
     ("1", "▟█"),
   ]
-  var game = Game.new()
+  var game = Game.with_seed(1, days: 1)
   uses_tab = each(true, false)
   for (key, words) in pages {
     expect game.press(if uses_tab { "\t" } else { key }).contains(words)
@@ -165,14 +165,14 @@ test "each page has its own key, and Tab goes round them in order" {
 }
 
 test "a digit or Tab turns to the intervals, and c compares with the next spring" {
-  var game = Game.new()
+  var game = Game.with_seed(1, days: 1)
   expect game.press(each("2", "\t")).contains("Meanwhile Bellows erupted")
   expect game.press("c").contains("Meanwhile Cauldron erupted")
   expect game.press("ccc").contains("Meanwhile Bellows erupted")
 }
 
 test "the whole legend of the intervals fits the smallest screen, with any spring's name" {
-  var game = Game.new()
+  var game = Game.with_seed(1, days: 1)
   spring = each(Spring.all)
   (game.app.selected, game.app.compared) = (spring.shifted(1), spring)
   key = "○ never  ◐ once  ● more  * mixed  ━ waited  ░ draft"
@@ -180,7 +180,7 @@ test "the whole legend of the intervals fits the smallest screen, with any sprin
 }
 
 test "m marks water, then heat, then nothing, and the survey draws only the player's marks" {
-  var game = Game.new()
+  var game = Game.with_seed(1, days: 1)
   expect game.press("4").text.count("●") == 2
   expect game.press("m").contains("●≈≈≈≈≈≈≈≈●")
   expect game.press("m").contains("●━━━━━━━━●")
@@ -188,7 +188,7 @@ test "m marks water, then heat, then nothing, and the survey draws only the play
 }
 
 test "the survey shows the real connections once the season is over" {
-  var game = Game.new()
+  var game = Game.with_seed(1, days: 1)
   game.app.run_to_end()
   screen = game.screen()
   expect screen.contains("What was really down there")
@@ -196,7 +196,7 @@ test "the survey shows the real connections once the season is over" {
 }
 
 test "the survey's result says of each pair what was there, what was marked and what that earned" {
-  var game = Game.with_seed(3, 1)
+  var game = Game.with_seed(3, days: 1)
   _ = game.press("mmccm")
   game.app.run_to_end()
   expect game.screen().contains("A–B   nothing  heat      -100")
@@ -208,7 +208,7 @@ test "the survey's result says of each pair what was there, what was marked and 
 }
 
 test "the report adds up the windows and the survey, and q then quits at once" {
-  var game = Game.new()
+  var game = Game.with_seed(1, days: 1)
   _ = game.press("m{down}{down}{down}++++{"<".repeat(9)}\r")
   game.app.run_to_end()
   screen = game.screen()
@@ -220,7 +220,7 @@ test "the report adds up the windows and the survey, and q then quits at once" {
 }
 
 test "leaving in mid-season asks first, and the clock waits for the answer" {
-  var game = Game.new()
+  var game = Game.with_seed(1, days: 1)
   expect game.press(" q").contains("Leave in the middle of the season?")
   game.wait(10, 300ms)
   expect game.press(each("n", "\x1b")).contains("Day 1 08:00  running")
@@ -230,12 +230,12 @@ test "leaving in mid-season asks first, and the clock waits for the answer" {
 }
 
 test "? explains the game" {
-  var game = Game.new()
+  var game = Game.with_seed(1, days: 1)
   expect game.screen().contains("Press ?") and game.press("?").contains("A geyser erupts when")
 }
 
 test "the hints and the guide explain the forecast and last calls on the smallest screen" {
-  var game = Game.new()
+  var game = Game.with_seed(1, days: 1)
   screen = game.press("?")
   [first, .., last_but_one, last] = screen.page() else panic("the page is too short")
   expect first.starts_with(" Watch") and last_but_one.starts_with(" Forecast  ◆")
@@ -250,7 +250,7 @@ test "no keys, at any size of screen, change the geysers or a window that has op
   seed: u32,
   steps: List<Step>,
 ) {
-  var game = Game.with_seed(seed, 1)
+  var game = Game.with_seed(seed, days: 1)
   var unwatched = copy game.app.season.field
   for step in steps.first_items(30) {
     before = copy game.app.season
@@ -277,7 +277,8 @@ test "no keys, at any size of screen, change the geysers or a window that has op
 }
 
 test "every page can be drawn all season, wherever the draft is" {
-  var game = Game.new(each((80, 24), (133, 41), (500, 30)))
+  var game = Game.with_seed(1, days: 1)
+  game.session.resize(each((80, 24), (133, 41), (500, 30)))
   for round in 0..24 {
     game.app.run_for(60)
     game.app.select(game.app.selected.shifted(1))
@@ -288,7 +289,7 @@ test "every page can be drawn all season, wherever the draft is" {
 }
 
 test "the longest season can be played to its end" {
-  var game = Game.with_seed(5, 30)
+  var game = Game.with_seed(5, days: 30)
   while not game.app.season.is_over() {
     if game.app.season.stand(:abbot).window is none { game.app.post() }
     game.app.pass_minute()
@@ -311,7 +312,7 @@ test "the suggested draft is around the forecast, and f brings a draft back to i
     "Ember is expected at 11:04.",
     "Abbot is expected at 10:46.",
   ] {
-    expect game.press("f{down}").news() == "{words}"
+    expect game.press("f{down}").news() == words
   }
 }
 
@@ -340,34 +341,23 @@ test "a geyser was expected once its forecast has passed, and not in that very m
 
 test "a forecast for tomorrow has its day" {
   var game = Game.with_seed(11)
-  while game.app.season.now() < at(22, 28) { game.press_n() }
-  expect game.screen().contains("Day 1 22:28")
+  game.skip_to(at(22, 28), :cauldron)
   expect game.screen().contains("Draft for Cauldron: Day 2 03:48–04:08")
   expect game.press("f").news() == "Cauldron is expected at Day 2 03:58."
 }
 
-// Presses n until it stops on Abbot at that time of day 1.
-fn skip_to_abbot(edit game: Game, time: Str) {
-  while clock.time_of_day(game.app.season.now()) < time or game.app.selected is not :abbot {
-    game.press_n()
-  }
-
-  expect game.screen().contains("Day 1 {time}  paused")
-}
-
 test "right marks make a long rest's first draft too soon, and its last call corrects that" {
-  var unmarked = Game.with_seed(279), game = Game.with_seed(279)
-  _ = unmarked.press("l")
-  skip_to_abbot(edit unmarked, "12:33")
+  var unmarked = Game.without_last_calls(279), game = Game.without_last_calls(279)
+  unmarked.skip_to(at(12, 33), :abbot)
   expect draft_span(unmarked) == "16:38–16:58"
 
-  _ = game.press("lmmccm{down}cccm")
+  _ = game.press("mmccm{down}cccm")
   expect game.app.season.marks == game.app.season.field.plumbing
-  skip_to_abbot(edit game, "12:33")
+  game.skip_to(at(12, 33), :abbot)
   expect draft_span(game) == "15:47–16:07"
 
   _ = game.press("l")
-  skip_to_abbot(edit game, "16:19")
+  game.skip_to(at(16, 19), :abbot)
   expect game.app.news.text.ends_with("Last call!") and draft_span(game) == "16:39–16:59"
   expect clock.time_of_day(next_start(game.app.season, :abbot)) == "16:39"
 }
@@ -379,9 +369,9 @@ fn shaded_columns(screen: Screen) -> List<Int> {
 }
 
 test "the legend points to a draft that's past the plot's edge, until it comes into view" {
-  var game = Game.with_seed(67)
-  _ = game.press("l2")
-  skip_to_abbot(edit game, "09:11")
+  var game = Game.without_last_calls(67)
+  _ = game.press("2")
+  game.skip_to(at(9, 11), :abbot)
   expect draft_span(game) == "12:21–12:41" and shaded_columns(game.screen()).is_empty()
   expect game.screen().page()[legend_row].ends_with("━ waited  draft →")
 
