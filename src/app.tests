@@ -42,89 +42,6 @@ test "the draft is resized around its middle, and stops at the narrowest" {
   expect app.draft == Window { opens: 4000, width: :twenty }
 }
 
-test "with last calls off, skipping stops at the geyser whose eruption has just ended" {
-  var game = Game.without_last_calls(u32(each(0..5)), days: 1)
-  game.press_n()
-  last = game.app.season.notebook.eruptions(game.app.selected).last() else panic("it has erupted")
-  expect game.app.pace is :paused and last.start + last.duration == game.app.season.now()
-}
-
-// Returns the first minute after this one at which an eruption ends or a window runs out, and the
-// springs at which one does. An eruption that starts by then makes a window's end moot.
-fn next_stops(history: History, season: Season) -> (Int, List<Spring>) {
-  for minute in season.now() + 1..history.fields.size {
-    springs = Spring.all.filter(spring => {
-      if history.is_erupting(spring, minute - 1) and not history.is_erupting(spring, minute) {
-        return true
-      }
-
-      window = season.stand(spring).window else return false
-      minute == window.opens + window.width.minutes + 1 and minute < next_start(season, spring)
-    })
-
-    if not springs.is_empty() { return (minute, springs) }
-  }
-
-  panic("nothing erupted")
-}
-
-test "with last calls off, skipping stops at the first eruption to end or window to run out" (
-  seed: u32,
-  posts: List<(Spring, u8, Width)>,
-) {
-  var game = Game.without_last_calls(seed, days: 1)
-  history = History.new(seed, game.app.season.now() + 1440)
-  for (spring, lead, width) in posts.first_items(10) {
-    game.app.season.post(spring, Window {
-      opens: game.app.season.now() + 20 + lead % 40,
-      width,
-    }) catch _ {}
-  }
-
-  for _ in 0..8 {
-    (minute, springs) = next_stops(history, game.app.season)
-    for spring in springs {
-      game.press_n()
-      expect (game.app.season.now(), game.app.selected) == (minute, spring)
-        and game.app.pace is :paused
-    }
-  }
-}
-
-// Returns a game in which Abbot's window runs out this long before its eruption of 11:38 starts.
-// The clock stands a minute before it runs out.
-fn about_to_run_out(minutes_before: Int) -> Game {
-  var game = Game.with_seed(3, days: 1)
-  runs_out = next_start(game.app.season, :abbot) - minutes_before
-  game.app.season.post(:abbot, Window { opens: runs_out - 11, width: :ten })
-  game.app.select(:ember)
-  game.app.run_until(runs_out - 1)
-  game
-}
-
-test "skipping stops in the minute that a window runs out, at its geyser" {
-  var game = about_to_run_out(1)
-  game.press_n()
-  expect clock.time_of_day(game.app.season.now()) == "11:37" and game.app.selected is :abbot
-}
-
-test "if the geyser erupts just as its window runs out, skipping waits to see for how long" {
-  var game = about_to_run_out(0)
-
-  // Cauldron's eruption is the first to end, and Abbot's lasts for 12 minutes.
-  game.press_n()
-  expect clock.time_of_day(game.app.season.now()) == "11:42" and game.app.selected is :cauldron
-  game.press_n()
-  expect clock.time_of_day(game.app.season.now()) == "11:50" and game.app.selected is :abbot
-}
-
-test "a running clock isn't stopped by a window or an eruption" {
-  var game = about_to_run_out(1)
-  game.app.toggle_pause()
-  game.app.run_for(60)
-  expect game.app.pace is :running and game.app.selected is :ember
-}
-
 test "an open window is defended, with a reason" {
   var app = App.new(1, 1)
   app.select(Spring.all.min_by(it => app.season.field.chamber(it).water) else panic("no springs"))

@@ -1,9 +1,11 @@
-// Where n stops, and what the news says there.
+// Skipping ahead with n: where it stops, and what the news says there. The stops for a new window
+// come first, then the last calls, and then a model of both.
 import ./app { News }
 import ./clock
 import ./game { Game, down, up }
 import ./game_time { Clocked, at }
 import ./history as helpers { History }
+import ./history { next_start }
 import ./season { Season, minutes_per_day }
 import ./springs { Spring }
 import ./window { Width, Window }
@@ -30,6 +32,103 @@ fn expect_stop(edit game: Game, time: Str, spring: Spring, news: News) {
   expect screen.header().contains("Day 1 {time}  paused")
   expect screen.geyser(spring).starts_with("▸{spring.title}")
   expect screen.news() == "{news.text}" and game.app.news == news
+}
+
+test "with last calls off, n skips ahead until an eruption ends or a window runs out" {
+  var game = Game.with_seed(3, days: 1)
+  expect game.press("l--<<<<<<<\r").contains("08:20–08:25")
+
+  // Cauldron's eruption ends a minute before Abbot's window runs out.
+  for (time, chosen) in [("08:25", "▸Cauldron"), ("08:26", "▸Abbot")] {
+    expect game.press("n").contains("skipping")
+    game.wait(100, 150ms)
+    expect game.screen().contains("Day 1 {time}  paused") and game.screen().contains(chosen)
+  }
+
+  expect game.screen().contains("✗ late")
+}
+
+test "with last calls off, skipping stops at the geyser whose eruption has just ended" {
+  var game = Game.without_last_calls(u32(each(0..5)), days: 1)
+  game.press_n()
+  last = game.app.season.notebook.eruptions(game.app.selected).last() else panic("it has erupted")
+  expect game.app.pace is :paused and last.start + last.duration == game.app.season.now()
+}
+
+// Returns the first minute after this one at which an eruption ends or a window runs out, and the
+// springs at which one does. An eruption that starts by then makes a window's end moot.
+fn next_stops(history: History, season: Season) -> (Int, List<Spring>) {
+  for minute in season.now() + 1..history.fields.size {
+    springs = Spring.all.filter(spring => {
+      if history.is_erupting(spring, minute - 1) and not history.is_erupting(spring, minute) {
+        return true
+      }
+
+      window = season.stand(spring).window else return false
+      minute == window.opens + window.width.minutes + 1 and minute < next_start(season, spring)
+    })
+
+    if not springs.is_empty() { return (minute, springs) }
+  }
+
+  panic("nothing erupted")
+}
+
+test "with last calls off, skipping stops at the first eruption to end or window to run out" (
+  seed: u32,
+  posts: List<(Spring, u8, Width)>,
+) {
+  var game = Game.without_last_calls(seed, days: 1)
+  history = History.new(seed, game.app.season.now() + 1440)
+  for (spring, lead, width) in posts.first_items(10) {
+    game.app.season.post(spring, Window {
+      opens: game.app.season.now() + 20 + lead % 40,
+      width,
+    }) catch _ {}
+  }
+
+  for _ in 0..8 {
+    (minute, springs) = next_stops(history, game.app.season)
+    for spring in springs {
+      game.press_n()
+      expect (game.app.season.now(), game.app.selected) == (minute, spring)
+        and game.app.pace is :paused
+    }
+  }
+}
+
+// Returns a game in which Abbot's window runs out this long before its eruption of 11:38 starts.
+// The clock stands a minute before it runs out.
+fn about_to_run_out(minutes_before: Int) -> Game {
+  var game = Game.with_seed(3, days: 1)
+  runs_out = next_start(game.app.season, :abbot) - minutes_before
+  game.app.season.post(:abbot, Window { opens: runs_out - 11, width: :ten })
+  game.app.select(:ember)
+  game.app.run_until(runs_out - 1)
+  game
+}
+
+test "skipping stops in the minute that a window runs out, at its geyser" {
+  var game = about_to_run_out(1)
+  game.press_n()
+  expect clock.time_of_day(game.app.season.now()) == "11:37" and game.app.selected is :abbot
+}
+
+test "if the geyser erupts just as its window runs out, skipping waits to see for how long" {
+  var game = about_to_run_out(0)
+
+  // Cauldron's eruption is the first to end, and Abbot's lasts for 12 minutes.
+  game.press_n()
+  expect clock.time_of_day(game.app.season.now()) == "11:42" and game.app.selected is :cauldron
+  game.press_n()
+  expect clock.time_of_day(game.app.season.now()) == "11:50" and game.app.selected is :abbot
+}
+
+test "a running clock isn't stopped by a window or an eruption" {
+  var game = about_to_run_out(1)
+  game.app.toggle_pause()
+  game.app.run_for(60)
+  expect game.app.pace is :running and game.app.selected is :ember
 }
 
 test "n stops for each of two geysers that finish in one minute" {

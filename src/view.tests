@@ -125,20 +125,6 @@ test "the clock runs only after Space, and stops again" {
   expect game.screen().contains("Day 1 08:10")
 }
 
-test "with last calls off, n skips ahead until an eruption ends or a window runs out" {
-  var game = Game.with_seed(3, days: 1)
-  expect game.press("l--<<<<<<<\r").contains("08:20–08:25")
-
-  // Cauldron's eruption ends a minute before Abbot's window runs out.
-  for (time, chosen) in [("08:25", "▸Cauldron"), ("08:26", "▸Abbot")] {
-    expect game.press("n").contains("skipping")
-    game.wait(100, 150ms)
-    expect game.screen().contains("Day 1 {time}  paused") and game.screen().contains(chosen)
-  }
-
-  expect game.screen().contains("✗ late")
-}
-
 test "the game waits while the terminal is too small" {
   var game = Game.with_seed(1, days: 1)
   _ = game.press(" ")
