@@ -12,27 +12,6 @@ test "the draft can always be posted, however far back it's pushed" {
   expect app.season.stand(:abbot).window == Window { opens: app.season.now() + 20, width: :thirty }
 }
 
-test "the suggested draft lies around the forecast, and a centered one keeps its width" (
-  seed: u32,
-  spring: Spring,
-  link: Link?,
-  minutes_played: u8,
-  width: Width,
-) {
-  var app = App.new(seed, 1)
-  app.season.mark(spring, spring.shifted(1), link)
-  app.run_for(minutes_played)
-  now = app.season.now()
-  forecast = plain_forecasts(History.new(seed, now), app.season.marks, now)[Int(spring)]
-  app.select(spring)
-  expect app.draft == Window { opens: max(forecast - 10, now + 20), width: :twenty }
-
-  app.draft.width = width
-  app.center_draft()
-  expect app.draft
-    == Window { opens: max(forecast - [2, 5, 10, 15, 22, 30][Int(width)], now + 20), width }
-}
-
 test "the draft is resized around its middle, and stops at the narrowest" {
   var app = App.new(1, 1)
   app.draft = Window { opens: 4000, width: :twenty }

@@ -2,7 +2,7 @@
 // notebook, as a player does.
 import ./app { App }
 import ./chamber { full }
-import ./history { next_start }
+import ./history { mark_the_truth, next_start }
 import ./season { Season }
 import ./springs { Spring }
 import ./window { Width, Window }
@@ -45,15 +45,6 @@ fn around(minute: Int?, width: Width) -> Window? {
   Window { opens: (try minute) - width.minutes / 2, width }
 }
 
-// Stands in for a warden who has finished the survey.
-fn mark_the_truth(edit season: Season) {
-  for at, west in Spring.all {
-    for east in Spring.all[at + 1..] {
-      season.mark(west, east, season.field.plumbing.between(west, east))
-    }
-  }
-}
-
 // Returns what the windows earned, without the survey's own points.
 fn score(warden: Warden, seed: u32) -> Int {
   var app = App.new(seed, 1)
@@ -90,38 +81,4 @@ test "the suggested draft beats the average interval, and finding the connection
   unmarked = total(:takes_suggestions)
   expect total(:takes_averages) * 3 / 2 < unmarked
     and unmarked < total(:takes_suggestions_with_true_marks)
-}
-
-// Returns how many minutes too soon the forecast was, with the right marks, as each rest of four
-// hours or more began, and at its last call.
-fn long_rest_errors(seed: u32) -> List<(Int, Int)> {
-  var app = App.new(seed, 2), first = Map<Spring, Int>(), errors = List<(Int, Int)>()
-  mark_the_truth(edit app.season)
-  while not app.season.is_over() {
-    (before, spent) = (copy app.season.field, copy app.last_calls.spent)
-    app.pass_minute()
-    season = app.season
-    for spring in Spring.all {
-      if before.chamber(spring).is_erupting and not season.field.chamber(spring).is_erupting {
-        _ = first.swap_remove(spring)
-        if next_start(season, spring) - season.now() >= 240 {
-          first[spring] = season.forecast(spring)
-        }
-      }
-
-      is_called = app.last_calls.spent.has(spring) and not spent.has(spring)
-      if is_called and first.get(spring) is some(forecast) {
-        start = next_start(season, spring)
-        errors.push((start - forecast, start - season.forecast(spring)))
-      }
-    }
-  }
-
-  errors
-}
-
-test "early in a long rest the forecast tends to be too soon, and it's nearer at the last call" {
-  errors = List.filled_by(10, seed => long_rest_errors(u32(seed))).flat_map(it => copy it)
-  expect errors.size >= 20 and errors.count(it => it.0 > 0) > errors.size * 3 / 4
-  expect errors.sum(it => it.1.abs()) < errors.sum(it => it.0.abs()) / 2
 }

@@ -1,9 +1,14 @@
+// The forecast's arithmetic, the drafts and news that go by it, and its limit in a long rest.
+import ./app { App }
 import ./clock
-import ./game_time { Clocked }
+import ./game { Game, down, right, up }
+import ./game_time { Clocked, at }
 import ./history as helpers { History }
+import ./history { mark_the_truth, next_start }
 import ./plain_forecast { plain_forecasts }
 import ./plumbing { Link }
 import ./season { Season }
+import ./window { Width, Window }
 
 type Mark = (Spring, Spring, Link)
 
@@ -104,4 +109,121 @@ test "they agree at the end of the longest season" {
   season.run_to_end()
   history = History.new(5, season.now())
   expect season.forecasts() == plain_forecasts(history, season.marks, season.now())
+}
+
+test "the suggested draft lies around the forecast, and a centered one keeps its width" (
+  seed: u32,
+  spring: Spring,
+  link: Link?,
+  minutes_played: u8,
+  width: Width,
+) {
+  var app = App.new(seed, 1)
+  app.season.mark(spring, spring.shifted(1), link)
+  app.run_for(minutes_played)
+  now = app.season.now()
+  forecast = plain_forecasts(History.new(seed, now), app.season.marks, now)[Int(spring)]
+  app.select(spring)
+  expect app.draft == Window { opens: max(forecast - 10, now + 20), width: :twenty }
+
+  app.draft.width = width
+  app.center_draft()
+  expect app.draft
+    == Window { opens: max(forecast - [2, 5, 10, 15, 22, 30][Int(width)], now + 20), width }
+}
+
+test "the suggested draft is around the forecast, and f brings a draft back to it" {
+  var game = Game.with_seed(3)
+  expect game.press(down).contains("Draft for Bellows: 08:27–08:47")
+  expect game.press("f").news() == "Bellows is expected at 08:37."
+  expect game.press("--{right}f").contains("Draft for Bellows: 08:35–08:40")
+  expect game.press(down).contains("Draft for Cauldron: 08:20–08:40")
+  for words in [
+    "Cauldron is expected at 08:25.",
+    "Dervish is expected at 08:56.",
+    "Ember is expected at 11:04.",
+    "Abbot is expected at 10:46.",
+  ] {
+    expect game.press("f{down}").news() == words
+  }
+}
+
+test "marks change the forecast, but the draft waits for f" {
+  (marking, time, span) = each(
+    ("cmmccm", "08:52", "08:42–09:02"),
+    ("cmccm", "09:00", "08:50–09:10"),
+    ("ccmm", "08:35", "08:25–08:45"),
+  )
+  var game = Game.with_seed(3)
+  _ = game.press("{down}{marking}")
+  expect game.draft_span() == "08:27–08:47"
+  expect game.press("f").news() == "Bellows is expected at {time}."
+  expect game.draft_span() == span
+}
+
+test "a geyser was expected once its forecast has passed, and not in that very minute" {
+  var game = Game.with_seed(11)
+  expect game.press("{down}{down}f").news() == "Cauldron was expected at 07:34."
+  expect game.draft_span() == "08:20–08:40"
+  game.app.run_for(48)
+  expect game.press("{up}f").news() == "Bellows is expected at 08:48."
+  game.app.pass_minute()
+  expect game.press("f").news() == "Bellows was expected at 08:48."
+}
+
+test "a forecast for tomorrow has its day" {
+  var game = Game.with_seed(11)
+  game.skip_to(at(22, 28), :cauldron)
+  expect game.screen().contains("Draft for Cauldron: Day 2 03:48–04:08")
+  expect game.press("f").news() == "Cauldron is expected at Day 2 03:58."
+}
+
+test "right marks make a long rest's first draft too soon, and its last call corrects that" {
+  var unmarked = Game.without_last_calls(279), game = Game.without_last_calls(279)
+  unmarked.skip_to(at(12, 33), :abbot)
+  expect unmarked.draft_span() == "16:38–16:58"
+
+  _ = game.press("mmccm{down}cccm")
+  expect game.app.season.marks == game.app.season.field.plumbing
+  game.skip_to(at(12, 33), :abbot)
+  expect game.draft_span() == "15:47–16:07"
+
+  _ = game.press("l")
+  game.skip_to(at(16, 19), :abbot)
+  expect game.app.news.text.ends_with("Last call!") and game.draft_span() == "16:39–16:59"
+  expect clock.time_of_day(next_start(game.app.season, :abbot)) == "16:39"
+}
+
+// Returns how many minutes too soon the forecast was, with the right marks, as each rest of four
+// hours or more began, and at its last call.
+fn long_rest_errors(seed: u32) -> List<(Int, Int)> {
+  var app = App.new(seed, 2), first = Map<Spring, Int>(), errors = List<(Int, Int)>()
+  mark_the_truth(edit app.season)
+  while not app.season.is_over() {
+    (before, spent) = (copy app.season.field, copy app.last_calls.spent)
+    app.pass_minute()
+    season = app.season
+    for spring in Spring.all {
+      if before.chamber(spring).is_erupting and not season.field.chamber(spring).is_erupting {
+        _ = first.swap_remove(spring)
+        if next_start(season, spring) - season.now() >= 240 {
+          first[spring] = season.forecast(spring)
+        }
+      }
+
+      is_called = app.last_calls.spent.has(spring) and not spent.has(spring)
+      if is_called and first.get(spring) is some(forecast) {
+        start = next_start(season, spring)
+        errors.push((start - forecast, start - season.forecast(spring)))
+      }
+    }
+  }
+
+  errors
+}
+
+test "early in a long rest the forecast tends to be too soon, and it's nearer at the last call" {
+  errors = List.filled_by(10, seed => long_rest_errors(u32(seed))).flat_map(it => copy it)
+  expect errors.size >= 20 and errors.count(it => it.0 > 0) > errors.size * 3 / 4
+  expect errors.sum(it => it.1.abs()) < errors.sum(it => it.0.abs()) / 2
 }

@@ -46,6 +46,8 @@ pub fn Game.resize(edit self, size: (Int, Int)) -> Screen {
   @screen()
 }
 
+pub fn Game.draft_span(self) -> Text { clock.span(@app.draft, @app.season.now()) }
+
 pub fn Game.wait(edit self, beats: Int, beat: Duration) {
   for _ in 0..beats {
     @session.advance(beat)

@@ -44,3 +44,12 @@ pub fn next_start(season: Season, spring: Spring) -> Size {
   while not field.chamber(spring).is_erupting { field = field.next() }
   field.now
 }
+
+// Stands in for a warden who has finished the survey.
+pub fn mark_the_truth(edit season: Season) {
+  for at, west in Spring.all {
+    for east in Spring.all[at + 1..] {
+      season.mark(west, east, season.field.plumbing.between(west, east))
+    }
+  }
+}

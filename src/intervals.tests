@@ -1,6 +1,7 @@
-import ./game_time { Clocked }
+import ./game { Game }
+import ./game_time { Clocked, at }
 import ./history as helpers { History }
-import ./screen { text_of }
+import ./screen { Screen, text_of }
 import ./springs { Spring }
 import ./window { Width, Window }
 
@@ -227,6 +228,35 @@ test "on a larger screen, each dot is still beside its duration and above its in
 
   below_plot = 3 * plot_row(4) + 1
   expect lines[below_plot].starts_with("        └───────────────┴1h────────────┴2h")
+}
+
+test "the whole legend of the intervals fits the smallest screen, with any spring's name" {
+  var game = Game.with_seed(1, days: 1)
+  spring = each(Spring.all)
+  (game.app.selected, game.app.compared) = (spring.shifted(1), spring)
+  key = "○ never  ◐ once  ● more  * mixed  ━ waited  ░ draft"
+  expect game.press("2").page()[legend_row] == " Meanwhile {spring.title} erupted: {key}"
+}
+
+// Returns the columns of the intervals page's plot that are shaded.
+fn shaded_columns(screen: Screen) -> List<Int> {
+  rows = screen.page()[first_plot_row..axis_row].map(line => line.pad_end(80).char_list())
+  List.filled_by(80, column => column).filter(column => rows.any(row => row[column] == '░'))
+}
+
+test "the legend points to a draft that's past the plot's edge, until it comes into view" {
+  var game = Game.without_last_calls(67)
+  _ = game.press("2")
+  game.skip_to(at(9, 11), :abbot)
+  expect game.draft_span() == "12:21–12:41" and shaded_columns(game.screen()).is_empty()
+  expect game.screen().page()[legend_row].ends_with("━ waited  draft →")
+
+  legend = " Meanwhile Cauldron erupted: ○ never  ◐ once  ● more  * mixed  ━ waited  "
+  expect game.press("cc").page()[legend_row] == "{legend}draft →"
+  expect game.press(",,,,,").page()[legend_row] == "{legend}draft →"
+  expect shaded_columns(game.screen()).is_empty()
+  expect game.press(",").page()[legend_row] == "{legend}░ draft"
+  expect game.draft_span() == "12:15–12:35" and shaded_columns(game.screen()) == [57]
 }
 
 // Tries a draft at each of these distances from the first minute that's past the plot's edge.

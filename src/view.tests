@@ -5,11 +5,6 @@ import ./screen { Screen }
 import ./springs { Spring }
 import ./window { Width, Window }
 
-// The rows of the intervals page.
-const first_plot_row = 1
-const axis_row = 10
-const legend_row = 11
-
 test "keys choose a geyser, shape a window, post it and take it down" {
   var game = Game.with_seed(1, days: 1)
   _ = game.press(down)
@@ -157,14 +152,6 @@ test "a digit or Tab turns to the intervals, and c compares with the next spring
   expect game.press("ccc").contains("Meanwhile Bellows erupted")
 }
 
-test "the whole legend of the intervals fits the smallest screen, with any spring's name" {
-  var game = Game.with_seed(1, days: 1)
-  spring = each(Spring.all)
-  (game.app.selected, game.app.compared) = (spring.shifted(1), spring)
-  key = "○ never  ◐ once  ● more  * mixed  ━ waited  ░ draft"
-  expect game.press("2").page()[legend_row] == " Meanwhile {spring.title} erupted: {key}"
-}
-
 test "m marks water, then heat, then nothing, and the survey draws only the player's marks" {
   var game = Game.with_seed(1, days: 1)
   expect game.press("4").text.count("●") == 2
@@ -282,89 +269,4 @@ test "the longest season can be played to its end" {
   }
 
   for page in Page.all { expect game.press("{page.key}").contains("Day 31 08:00") }
-}
-
-fn draft_span(game: Game) -> Text { clock.span(game.app.draft, game.app.season.now()) }
-
-test "the suggested draft is around the forecast, and f brings a draft back to it" {
-  var game = Game.with_seed(3)
-  expect game.press(down).contains("Draft for Bellows: 08:27–08:47")
-  expect game.press("f").news() == "Bellows is expected at 08:37."
-  expect game.press("--{right}f").contains("Draft for Bellows: 08:35–08:40")
-  expect game.press(down).contains("Draft for Cauldron: 08:20–08:40")
-  for words in [
-    "Cauldron is expected at 08:25.",
-    "Dervish is expected at 08:56.",
-    "Ember is expected at 11:04.",
-    "Abbot is expected at 10:46.",
-  ] {
-    expect game.press("f{down}").news() == words
-  }
-}
-
-test "marks change the forecast, but the draft waits for f" {
-  (marking, time, span) = each(
-    ("cmmccm", "08:52", "08:42–09:02"),
-    ("cmccm", "09:00", "08:50–09:10"),
-    ("ccmm", "08:35", "08:25–08:45"),
-  )
-  var game = Game.with_seed(3)
-  _ = game.press("{down}{marking}")
-  expect draft_span(game) == "08:27–08:47"
-  expect game.press("f").news() == "Bellows is expected at {time}."
-  expect draft_span(game) == span
-}
-
-test "a geyser was expected once its forecast has passed, and not in that very minute" {
-  var game = Game.with_seed(11)
-  expect game.press("{down}{down}f").news() == "Cauldron was expected at 07:34."
-  expect draft_span(game) == "08:20–08:40"
-  game.app.run_for(48)
-  expect game.press("{up}f").news() == "Bellows is expected at 08:48."
-  game.app.pass_minute()
-  expect game.press("f").news() == "Bellows was expected at 08:48."
-}
-
-test "a forecast for tomorrow has its day" {
-  var game = Game.with_seed(11)
-  game.skip_to(at(22, 28), :cauldron)
-  expect game.screen().contains("Draft for Cauldron: Day 2 03:48–04:08")
-  expect game.press("f").news() == "Cauldron is expected at Day 2 03:58."
-}
-
-test "right marks make a long rest's first draft too soon, and its last call corrects that" {
-  var unmarked = Game.without_last_calls(279), game = Game.without_last_calls(279)
-  unmarked.skip_to(at(12, 33), :abbot)
-  expect draft_span(unmarked) == "16:38–16:58"
-
-  _ = game.press("mmccm{down}cccm")
-  expect game.app.season.marks == game.app.season.field.plumbing
-  game.skip_to(at(12, 33), :abbot)
-  expect draft_span(game) == "15:47–16:07"
-
-  _ = game.press("l")
-  game.skip_to(at(16, 19), :abbot)
-  expect game.app.news.text.ends_with("Last call!") and draft_span(game) == "16:39–16:59"
-  expect clock.time_of_day(next_start(game.app.season, :abbot)) == "16:39"
-}
-
-// Returns the columns of the intervals page's plot that are shaded.
-fn shaded_columns(screen: Screen) -> List<Int> {
-  rows = screen.page()[first_plot_row..axis_row].map(line => line.pad_end(80).char_list())
-  List.filled_by(80, column => column).filter(column => rows.any(row => row[column] == '░'))
-}
-
-test "the legend points to a draft that's past the plot's edge, until it comes into view" {
-  var game = Game.without_last_calls(67)
-  _ = game.press("2")
-  game.skip_to(at(9, 11), :abbot)
-  expect draft_span(game) == "12:21–12:41" and shaded_columns(game.screen()).is_empty()
-  expect game.screen().page()[legend_row].ends_with("━ waited  draft →")
-
-  legend = " Meanwhile Cauldron erupted: ○ never  ◐ once  ● more  * mixed  ━ waited  "
-  expect game.press("cc").page()[legend_row] == "{legend}draft →"
-  expect game.press(",,,,,").page()[legend_row] == "{legend}draft →"
-  expect shaded_columns(game.screen()).is_empty()
-  expect game.press(",").page()[legend_row] == "{legend}░ draft"
-  expect draft_span(game) == "12:15–12:35" and shaded_columns(game.screen()) == [57]
 }
