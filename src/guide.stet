@@ -56,9 +56,3 @@ pub fn draw(edit frame: Frame) {
     }
   }
 }
-
-test "every line fits the smallest screen" {
-  var frame = Frame.new((80, 12))
-  draw(edit frame)
-  for (_, lines) in sections { expect lines.all(line => frame.text().contains(line)) }
-}

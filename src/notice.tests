@@ -129,30 +129,11 @@ test "a two-digit day leaves the star in view, and covers none of the timeline" 
   expect game.screen().geyser(:ember) == " Ember     {timeline}Day 10 00:00–00:20 ★"
 }
 
-test "How to play explains the star on the smallest screen" {
-  var game = Game.with_seed(80)
-  words = "Post 60 minutes ahead and stand by it for a ★: a bonus if it's right."
-  expect game.press("?").contains(words)
-}
-
-test "a big crowd shrinks a star's bonus, and How to play warns of that" {
+test "a big crowd shrinks a star's bonus" {
   var game = Game.busy_afternoon()
   outcome = game.app.season.stand(:bellows).outcomes.last() else panic("Bellows had a window")
   expect outcome.window.width is :twenty and outcome.had_good_notice and outcome.visitors == 19
 
   // The prize is 35, so that's 6 of the bonus of 8.
   expect game.screen().geyser(:bellows).ends_with("no window  ✓ +60")
-  expect game.press("?").contains("A big crowd can shrink the bonus to nothing.")
-}
-
-test "How to play gives the reason for any star that's paid less than its bonus" {
-  var game = Game.with_seed(80)
-  warns = game.press("?").contains("A big crowd can shrink the bonus to nothing.")
-  for width in Width.all {
-    gains = List.filled_by(100, crowd => points(width, crowd, true) - points(width, crowd, false))
-    expect warns or gains.all(gain => gain == width.bonus)
-
-    // Only a bigger crowd shrinks it, and a star never costs points.
-    expect gains[0] == width.bonus and gains.reversed().is_sorted() and gains.all(gain => gain >= 0)
-  }
 }

@@ -17,6 +17,16 @@ fn at_first_stop() -> Game {
   game
 }
 
+test "leaving in mid-season asks first, and the clock waits for the answer" {
+  var game = Game.with_seed(1, days: 1)
+  expect game.press(" q").contains("Leave in the middle of the season?")
+  game.wait(10, 300ms)
+  expect game.press(each("n", "\x1b")).contains("Day 1 08:00  running")
+  expect not game.session.has_quit()
+  _ = game.press("qy")
+  expect game.session.has_quit()
+}
+
 test "q asks first in a terminal that's too small, and staying changes nothing" {
   var game = at_first_stop()
   before = game.screen()
@@ -44,10 +54,10 @@ test "in a small terminal, neither a y by itself nor a second q leaves" {
   expect asks(game.press("qq")) and not game.session.has_quit()
 }
 
-test "after the season, q quits at once in a small terminal too" {
+test "after the season, q quits at once, in a small terminal too" {
   var game = Game.with_seed(80, days: 1)
   game.app.run_to_end()
-  _ = game.resize((79, 24))
+  _ = game.resize((each(79, 80), 24))
   _ = game.press("q")
   expect game.session.has_quit()
 }

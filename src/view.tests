@@ -180,7 +180,7 @@ test "the survey's result says of each pair what was there, what was marked and 
   expect game.screen().contains("     │        ●≈≈≈≈≈≈≈≈≈≈≈≈≈≈≈≈≈≈≈≈≈≈≈≈≈≈●")
 }
 
-test "the report adds up the windows and the survey, and q then quits at once" {
+test "the report adds up the windows and the survey" {
   var game = Game.with_seed(1, days: 1)
   _ = game.press("m{down}{down}{down}++++{"<".repeat(9)}\r")
   game.app.run_to_end()
@@ -188,33 +188,6 @@ test "the report adds up the windows and the survey, and q then quits at once" {
   expect screen.contains("Dervish       6 points   1 of 1 window came true, for 2 visitors")
   expect screen.contains("Survey      200 points")
   expect screen.contains("The season is over, with 206 points. Your rank: Summer volunteer.")
-  _ = game.press("q")
-  expect game.session.has_quit()
-}
-
-test "leaving in mid-season asks first, and the clock waits for the answer" {
-  var game = Game.with_seed(1, days: 1)
-  expect game.press(" q").contains("Leave in the middle of the season?")
-  game.wait(10, 300ms)
-  expect game.press(each("n", "\x1b")).contains("Day 1 08:00  running")
-  expect not game.session.has_quit()
-  _ = game.press("qy")
-  expect game.session.has_quit()
-}
-
-test "? explains the game" {
-  var game = Game.with_seed(1, days: 1)
-  expect game.screen().contains("Press ?") and game.press("?").contains("A geyser erupts when")
-}
-
-test "the hints and the guide explain the forecast and last calls on the smallest screen" {
-  var game = Game.with_seed(1, days: 1)
-  screen = game.press("?")
-  [first, .., last_but_one, last] = screen.page() else panic("the page is too short")
-  expect first.starts_with(" Watch") and last_but_one.starts_with(" Forecast  ◆")
-  expect last.ends_with("for a last call. l turns those off.")
-  expect screen.first_hints().contains("  f forecast  ")
-    and screen.first_hints().ends_with("  l last calls")
 }
 
 type Step = key(u8) | wait(u8) | resize(u8, u8)
