@@ -1,4 +1,6 @@
-import ./game { Game }
+// Choosing a geyser, posting its window and taking that down.
+import ./clock
+import ./game { Game, down, right, up }
 import ./game_time { Clocked }
 import ./history as helpers { History, next_start }
 import ./plain_forecast { plain_forecasts }
@@ -19,6 +21,39 @@ test "the draft is resized around its middle, and stops at the narrowest" {
   expect app.draft == Window { opens: 4008, width: :five }
   app.resize_draft(2)
   expect app.draft == Window { opens: 4000, width: :twenty }
+}
+
+test "keys choose a geyser, shape a window, post it and take it down" {
+  var game = Game.with_seed(1, days: 1)
+  _ = game.press(down)
+  suggested = game.app.draft.opens
+  screen = game.press(">{right}..,-\r")
+  posted = game.app.season.stand(:bellows).window else panic("nothing was posted")
+  expect posted.opens == suggested + 30 + 5 + 1 + 5 and posted.width is :ten
+  span = clock.span(posted, game.app.season.now())
+  expect screen.contains("Posted for Bellows: {span} (10 min), worth 60")
+  expect screen.geyser(:bellows).starts_with("▸Bellows") and screen.geyser(:bellows).count("█") == 2
+  expect game.press("x").contains("The sign at Bellows is blank.")
+  expect game.app.season.stand(:bellows).window is none
+}
+
+test "the arrows go round the geysers, and bring back a posted window as the draft" {
+  var game = Game.with_seed(1, days: 1)
+  _ = game.press(">>-\r")
+  posted = game.app.draft
+  expect game.press(up).contains("Draft for Ember")
+  expect game.press(down).contains("Posted for Abbot") and game.app.draft == posted
+}
+
+test "x takes down the chosen geyser's window, and no other" {
+  var game = Game.with_seed(1, days: 1)
+  game.post_all_suggestions()
+  chosen = each(0..5)
+  expected =
+    [0, 1, 2, 3, 4].map(at => if at == chosen { none } else { game.app.season.stands[at].window })
+  expect expected.count(window => window is not none) == 4
+  _ = game.press("{down.repeat(chosen)}x")
+  expect game.app.season.stands.map(stand => stand.window) == expected
 }
 
 test "an open window is defended, with a reason" {

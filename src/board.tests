@@ -1,11 +1,12 @@
 // The board, as the warden sees it in a game. With seed 3, Abbot first erupts at 11:38.
 import ./app { News, Tone }
-import ./game { Game }
+import ./game { Game, right }
 import ./game_time { Clocked, at }
 import ./history as helpers { History, next_start }
 import ./plain_forecast { plain_forecasts }
 import ./plumbing { Link }
 import ./screen { geyser_row }
+import ./window { Width }
 
 test "a window says OPEN from the minute that it opens until it's decided" {
   var game = Game.with_seed(3, days: 1)
@@ -23,6 +24,44 @@ test "a window says OPEN from the minute that it opens until it's decided" {
       == [expected, "no window", "no window", "no window", "no window"]
     game.app.pass_minute()
   }
+}
+
+test "a window that opens tomorrow has its day in the draft's line, the status and the news" {
+  var game = Game.with_seed(11)
+  worth = "(20 min), worth 35 and up to 25 in tips"
+  expect game.press("{">".repeat(30)}...").draft_line() == "Draft for Abbot: 23:55–00:15 {worth}"
+  expect game.press(right.repeat(2)).draft_line() == "Draft for Abbot: Day 2 00:05–00:25 {worth}"
+  screen = game.press("\r")
+  expect screen.draft_line() == "Posted for Abbot: Day 2 00:05–00:25 {worth}"
+  expect screen.geyser(:abbot).starts_with("▸Abbot")
+    and screen.geyser(:abbot).ends_with(" Day 2 00:05–00:25 ★")
+  expect screen.news() == "The sign at Abbot says: next eruption expected at Day 2 00:05–00:25."
+}
+
+test "tomorrow's window has its day and its star in view" {
+  var game = Game.with_seed(11)
+  game.skip_to(at(22, 28), :cauldron)
+  _ = game.press("\r")
+  expect game.screen().status(:cauldron) == "Day 2 03:48–04:08 ★"
+}
+
+test "the last day of the longest season fits the smallest screen, with the longest name" {
+  var game = Game.with_seed(11, days: 30)
+  width = each(Width.all)
+  game.app.select(:cauldron)
+  game.app.draft = Window { opens: game.app.season.last_minute - 60, width }
+  screen = game.press("\r")
+  span = "Day 31 07:00–{clock.time_of_day(7 * 60 + width.minutes)}"
+  expect screen.geyser(:cauldron).ends_with("{span} ★") and screen.news().ends_with("{span}.")
+  expect screen.draft_line().starts_with("Posted for Cauldron: {span}")
+    and screen.draft_line().ends_with(" in tips")
+}
+
+test "a two-digit day leaves the star in view, and covers none of the timeline" {
+  var game = Game.with_seed(80, days: 30)
+  timeline = game.screen().timeline(:ember)
+  game.app.season.post(:ember, Window { opens: at(9 * 24, 0), width: :twenty })
+  expect game.screen().geyser(:ember) == " Ember     {timeline}Day 10 00:00–00:20 ★"
 }
 
 // Returns a game at 23:30 on day 1 with a window, at a geyser that won't erupt by 00:02.
@@ -198,6 +237,12 @@ test "each row has one forecast, in its own cell, if that's in view" (
       expect (cell == '◆') == (first <= forecasts[Int(spring)] < first + 5)
     }
   }
+}
+
+test "the board scrolls to follow a draft that's far ahead" {
+  var game = Game.with_seed(1, days: 1)
+  row = game.press(">".repeat(20)).geyser(:abbot)
+  expect row.starts_with("▸Abbot") and row.contains("▒▒▒▒")
 }
 
 test "the forecast scrolls with the board" {

@@ -1,3 +1,4 @@
+import ./game { Game }
 import ./window { Width }
 
 // Returns the crowd at a minute, for a window that opens at minute 100.
@@ -51,4 +52,18 @@ test "nobody comes without a window" {
   var crowd = Crowd.new()
   for now in 0..100 { crowd.pass_minute(now, none, 100) }
   expect crowd.size() == 0
+}
+
+test "holding Enter while the clock runs draws no more visitors than trust allows" {
+  var game = Game.with_seed(3, days: 1)
+  _ = game.press("--<<<<<<< ")
+
+  // The draft keeps 20 minutes ahead of the clock, so each Enter puts the window off by a minute.
+  for _ in 0..45 {
+    _ = game.press("\r")
+    game.wait(1, 300ms)
+  }
+
+  expect game.screen().contains("Day 1 08:45") and game.screen().contains("Trust 60%")
+  expect game.app.season.stand(:abbot).crowd.size() == 30
 }

@@ -115,20 +115,6 @@ test "a window that's spoiled and posted again has only its new notice" {
   expect game.screen().status(:abbot) == "10:00–10:20"
 }
 
-test "tomorrow's window has its day and its star in view" {
-  var game = Game.with_seed(11)
-  game.skip_to(at(22, 28), :cauldron)
-  _ = game.press("\r")
-  expect game.screen().status(:cauldron) == "Day 2 03:48–04:08 ★"
-}
-
-test "a two-digit day leaves the star in view, and covers none of the timeline" {
-  var game = Game.with_seed(80, days: 30)
-  timeline = game.screen().timeline(:ember)
-  game.app.season.post(:ember, Window { opens: at(9 * 24, 0), width: :twenty })
-  expect game.screen().geyser(:ember) == " Ember     {timeline}Day 10 00:00–00:20 ★"
-}
-
 test "a big crowd shrinks a star's bonus" {
   var game = Game.busy_afternoon()
   outcome = game.app.season.stand(:bellows).outcomes.last() else panic("Bellows had a window")

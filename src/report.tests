@@ -1,3 +1,4 @@
+import ./game { Game, down }
 import ./game_time { Clocked }
 import ./history { next_start }
 import ./season { Days }
@@ -74,4 +75,14 @@ test "the report counts every decided window, and only the correct ones' visitor
     " Survey     -100 points",
   ]
   expect summary(season) == "The season is over, with 208 points. Your rank: Summer volunteer."
+}
+
+test "the report adds up the windows and the survey" {
+  var game = Game.with_seed(1, days: 1)
+  _ = game.press("m{down}{down}{down}++++{"<".repeat(9)}\r")
+  game.app.run_to_end()
+  screen = game.screen()
+  expect screen.contains("Dervish       6 points   1 of 1 window came true, for 2 visitors")
+  expect screen.contains("Survey      200 points")
+  expect screen.contains("The season is over, with 206 points. Your rank: Summer volunteer.")
 }
