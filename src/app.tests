@@ -2,8 +2,7 @@
 import ./clock
 import ./game { Game, down, right, up }
 import ./game_time { Clocked }
-import ./history as helpers { History, next_start }
-import ./plain_forecast { plain_forecasts }
+import ./history { next_start }
 
 test "the draft can always be posted, however far back it's pushed" {
   var app = App.new(1, 1)

@@ -2,7 +2,7 @@
 // notebook, as a player does.
 import ./app { App }
 import ./chamber { full }
-import ./history { mark_the_truth, next_start }
+import ./history { mark_the_truth }
 import ./season { Season }
 import ./springs { Spring }
 import ./window { Width, Window }

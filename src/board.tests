@@ -2,7 +2,7 @@
 import ./app { News, Tone }
 import ./game { Game, right }
 import ./game_time { Clocked, at }
-import ./history as helpers { History, next_start }
+import ./history { History, next_start }
 import ./plain_forecast { plain_forecasts }
 import ./plumbing { Link }
 import ./screen { geyser_row }

@@ -1,4 +1,4 @@
-import ./history as helpers { History }
+import ./history { History }
 import ./survey
 
 const day = 24 * 60

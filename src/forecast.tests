@@ -3,8 +3,7 @@ import ./app { App }
 import ./clock
 import ./game { Game, down, right, up }
 import ./game_time { Clocked, at }
-import ./history as helpers { History }
-import ./history { mark_the_truth, next_start }
+import ./history { History, mark_the_truth, next_start }
 import ./plain_forecast { plain_forecasts }
 import ./plumbing { Link }
 import ./season { Season }

@@ -1,6 +1,6 @@
 import ./game { Game }
 import ./game_time { Clocked, at }
-import ./history as helpers { History }
+import ./history { History }
 import ./screen { Screen, text_of }
 import ./springs { Spring }
 import ./window { Width, Window }

@@ -1,9 +1,8 @@
 // Good notice, as the warden sees it. With seed 80, Abbot erupts at 09:09 and Cauldron at 09:25.
 import ./game { Game }
 import ./game_time { Clocked, at }
-import ./season { minutes_per_day }
 import ./springs { Spring }
-import ./window { Width, Window, points }
+import ./window { Width }
 
 // Returns the visitors and the score, once that geyser's window has been decided.
 fn earnings(edit game: Game, spring: Spring) -> (Int, Int) {

@@ -1,6 +1,6 @@
 // A plain model of the forecast, from the words of NOTES.md. It goes through the minutes one by
 // one, and shares no code with the notebook or the real forecast.
-import ./history as helpers { History }
+import ./history { History }
 import ./plumbing { Link, Plumbing }
 import ./springs { Spring }
 

@@ -4,8 +4,7 @@ import ./app { News }
 import ./clock
 import ./game { Game, down, up }
 import ./game_time { Clocked, at }
-import ./history as helpers { History }
-import ./history { next_start }
+import ./history { History, next_start }
 import ./season { Season, minutes_per_day }
 import ./springs { Spring }
 import ./window { Width, Window }

@@ -1,5 +1,5 @@
 import ./game_time { Clocked }
-import ./history as helpers { History }
+import ./history { History }
 import ./plumbing { Link }
 
 // The page's rows on the smallest screen. Each trace is four rows high.

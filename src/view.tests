@@ -1,10 +1,8 @@
 // The screen as a whole: its header, its pages, its clock and its size.
-import ./game { Game, down, left, right, up }
-import ./game_time { Clocked, at }
+import ./game { Game, left, right }
+import ./game_time { Clocked }
 import ./history { next_start }
-import ./screen { Screen }
-import ./springs { Spring }
-import ./window { Width, Window }
+import ./window { Window }
 
 test "each key moves or resizes the draft by its own amount" {
   (key, minutes, width) = each(
