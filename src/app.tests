@@ -22,6 +22,14 @@ test "the draft is resized around its middle, and stops at the narrowest" {
   expect app.draft == Window { opens: 4000, width: :twenty }
 }
 
+test "+ stops at the widest draft, and - comes back to the same window" {
+  var game = Game.with_seed(80)
+  widest = "Draft for Abbot: 08:40–09:40 (60 min), worth 4 and up to 6 in tips"
+  expect game.press("+++").draft_line() == widest
+  expect game.press("+").draft_line() == widest
+  expect game.press("---").draft_line().starts_with("Draft for Abbot: 09:00–09:20 (20 min)")
+}
+
 test "keys choose a geyser, shape a window, post it and take it down" {
   var game = Game.with_seed(1, days: 1)
   _ = game.press(down)
@@ -53,6 +61,14 @@ test "x takes down the chosen geyser's window, and no other" {
   expect expected.count(window => window is not none) == 4
   _ = game.press("{down.repeat(chosen)}x")
   expect game.app.season.stands.map(stand => stand.window) == expected
+}
+
+test "x with nothing posted says that the sign is blank, and costs nothing" {
+  var game = Game.with_seed(80)
+  screen = game.press("x")
+  expect screen.news() == "The sign at Abbot is blank."
+  expect screen.draft_line().starts_with("Draft for Abbot: 09:00–09:20")
+  expect screen.header().ends_with("Trust 60%  Score 0")
 }
 
 test "an open window is defended, with a reason" {

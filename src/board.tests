@@ -245,6 +245,21 @@ test "the board scrolls to follow a draft that's far ahead" {
   expect row.starts_with("▸Abbot") and row.contains("▒▒▒▒")
 }
 
+test "the timelines end with the season, and a window has to open before then" {
+  var game = Game.with_seed(80, days: 1)
+  screen = game.press(">".repeat(46))
+  expect screen.draft_line().starts_with("Draft for Abbot: Day 2 08:00–08:20")
+
+  // The season ends at 08:00, which is six cells from the edge.
+  expect screen.hours().ends_with("08:00{"─".repeat(21)}")
+  for spring in Spring.all[1..] {
+    expect screen.timeline(spring).ends_with("+···········      ")
+  }
+
+  expect game.press("\r").news() == "The season will be over by then."
+  expect game.press(",\r").status(:abbot) == "Day 2 07:59–08:19 ★"
+}
+
 test "the forecast scrolls with the board" {
   var game = Game.with_seed(3, days: 1)
   game.app.draft = Window { opens: at(14, 0), width: :twenty }

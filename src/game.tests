@@ -32,7 +32,9 @@ pub fn Game.frame(edit self) -> Frame {
   @session.render((edit provider) => with ui.View = edit provider { view.show(edit @app) })
 }
 
-pub fn Game.screen(edit self) -> Screen { Screen { text: @frame().text() } }
+pub fn Game.screen(edit self) -> Screen {
+  Screen { text: @frame().text(), is_season_over: @app.season.is_over() }
+}
 
 // Returns the screen after these keys.
 pub fn Game.press(edit self, keys: Str) -> Screen {
@@ -99,5 +101,20 @@ pub fn Game.busy_afternoon() -> Game {
   game.post_at_stops(3)
   game.press_n()
   expect game.screen().contains("Day 1 15:39") and game.screen().contains("Trust 96%")
+  game
+}
+
+// Marks water for all ten pairs, posts nothing, and plays a day's season to its end.
+pub fn Game.all_marked_water_to_the_end() -> Game {
+  var game = Game.with_seed(80, days: 1)
+  for at, west in Spring.all {
+    for east in Spring.all[at + 1..] {
+      (game.app.selected, game.app.compared) = (west, east)
+      _ = game.press("m")
+    }
+  }
+
+  game.app.select(:abbot)
+  while not game.app.season.is_over() { game.press_n() }
   game
 }

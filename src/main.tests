@@ -82,6 +82,19 @@ test "--seed chooses the field" {
   expect main() == 0 and Stdout.out.contains(clock.span(app.draft, app.season.now()))
 }
 
+test "the largest seed plays, and is printed on leaving" {
+  run_as_written()
+  Env.arguments = ["--seed", "4294967295"]
+  Stdin.after(1s, "qy")
+  expect main() == 0 and Stdout.out.contains("use --seed 4294967295.")
+}
+
+test "a seed that's out of range is refused, with the range" {
+  Env.arguments = ["--seed", each("4294967296", "-1")]
+  expect main() == 2
+  expect Log.lines.any(line => line.contains("--seed must be from 0 to 4294967295"))
+}
+
 test "the seed that's printed at the end is that of the field that was played" {
   run_as_written()
   Stdin.after(1s, "2")

@@ -14,24 +14,23 @@ const timeline_column = 11
 const timeline_end = 60
 const status_column = 61
 
-// Returns a geyser's row of the board, or of the report that takes its place.
 pub fn geyser_row(spring: Spring) -> Int { first_geyser_row + Int(spring) }
 
-pub data Screen { text: Text }
+pub data Screen { text: Text, is_season_over: Bool }
 
 pub fn Screen.contains(self, words: Str) -> Bool { @text.contains(words) }
 
-pub fn Screen.header(self) -> Text { @row(header_row) }
+pub fn Screen.header(self) -> Text { @text.lines()[header_row] }
 
-// Returns the rows between the tabs and the board.
+// Returns the rows between the tabs and the board, or the report that takes its place.
 pub fn Screen.page(self) -> List<Text> {
-  @text.lines()[first_page_row..hours_row].map(line => "{line}")
+  @text.lines()[first_page_row..hours_row + @extra_page_rows()].map(line => "{line}")
 }
 
-pub fn Screen.hours(self) -> Text { @row(hours_row) }
+pub fn Screen.hours(self) -> Text { @below_page(hours_row) }
 
-// Returns the whole of a geyser's row: its name, its timeline and its status.
-pub fn Screen.geyser(self, spring: Spring) -> Text { @row(geyser_row(spring)) }
+// Returns the whole of a geyser's row of the board or the report.
+pub fn Screen.geyser(self, spring: Spring) -> Text { @below_page(geyser_row(spring)) }
 
 pub fn Screen.timeline(self, spring: Spring) -> Text {
   text_of(@geyser(spring).char_list()[timeline_column..timeline_end])
@@ -47,10 +46,16 @@ pub fn Screen.news(self) -> Text { @after_margin(news_row) }
 
 pub fn Screen.first_hints(self) -> Text { @after_margin(first_hints_row) }
 
-fn Screen.row(self, row: Int) -> Text { @text.lines()[row] }
+// After the season there's one row of hints and not two, and the page grows to fill the screen.
+fn Screen.extra_page_rows(self) -> Int {
+  if @is_season_over { 1 } else { 0 }
+}
+
+fn Screen.below_page(self, row: Int) -> Text { @text.lines()[row + @extra_page_rows()] }
 
 fn Screen.after_margin(self, row: Int) -> Text {
-  @text.lines()[row].strip_prefix(" ") else panic("row {row} has no margin")
+  line = @below_page(row)
+  line.strip_prefix(" ") else panic("row {row} has no margin")
 }
 
 pub fn text_of(cells: [Char]) -> Text { cells.map(cell => "{cell}").join("") }

@@ -130,6 +130,20 @@ test "a running clock isn't stopped by a window or an eruption" {
   expect game.app.pace is :running and game.app.selected is :ember
 }
 
+test "n turns a running clock to skipping, and Space pauses a skipping one" {
+  var game = Game.without_last_calls(80)
+  expect game.press(" ").header().contains("Day 1 08:00  running")
+  expect game.press("n").header().contains("Day 1 08:00  skipping")
+  game.wait(100, 150ms)
+  expect game.screen().header().contains("Day 1 08:45  paused") and game.app.selected is :bellows
+  expect_stop(edit game, "08:45", :ember, no_window("Ember"))
+
+  _ = game.press("n")
+  game.wait(5, 30ms)
+  expect game.press(" ").header().contains("Day 1 08:50  paused") and game.app.selected is :ember
+  expect_stop(edit game, "09:21", :abbot, no_window("Abbot"))
+}
+
 test "n stops for each of two geysers that finish in one minute" {
   var game = Game.without_last_calls(80)
   expect_stop(edit game, "08:45", :bellows, no_window("Bellows"))

@@ -1,5 +1,5 @@
 // The screen as a whole: its header, its pages, its clock and its size.
-import ./game { Game, left, right }
+import ./game { Game, down, left, right }
 import ./game_time { Clocked }
 import ./history { next_start }
 import ./window { Window }
@@ -75,6 +75,16 @@ test "a digit or Tab turns to the intervals, and c compares with the next spring
 }
 
 type Step = key(u8) | wait(u8) | resize(u8, u8)
+
+test "after the season, only the notebook's keys do anything" {
+  var game = Game.all_marked_water_to_the_end()
+  before = game.screen()
+  for key in ["\r", "x", "m", " ", "n", "f", "l", "+", ">"] { expect game.press(key) == before }
+
+  screen = game.press("2{down}")
+  expect screen.page().any(row => row.starts_with(" Bellows: eruption length, and the interval"))
+  expect screen.geyser(:bellows).starts_with("▸Bellows       0 points")
+}
 
 test "no keys, at any size of screen, change the geysers or a window that has opened" (
   seed: u32,
