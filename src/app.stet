@@ -1,13 +1,14 @@
 // The state of the interface, and what the player can do to it.
 import ./clock
+import ./draft
 import ./field { Field }
 import ./last_calls { LastCalls }
 import ./plumbing { Link }
 import ./report
-import ./season { Days, Season, notice_minutes }
+import ./season { Days, Season }
 import ./springs { Spring }
 import ./stand { Outcome, follows }
-import ./window { Width, Window }
+import ./window { Window }
 
 // A cell of the board is this many minutes long, and an arrow moves the draft by one cell.
 pub const step_minutes = 5
@@ -58,28 +59,15 @@ pub type App {
 
 pub fn App.new(seed: u32, days: Days) -> App {
   season = Season.new(seed, days)
-  App { draft: suggestion(season, :abbot), last_calls: LastCalls.new(season), season }
+  App { draft: draft.initial(season, :abbot), last_calls: LastCalls.new(season), season }
 }
-
-fn earliest_opening(season: Season) -> Size { season.now() + notice_minutes }
-
-// Returns a window around a geyser's forecast, or as soon as notice allows if that's later.
-fn centered(season: Season, spring: Spring, width: Width) -> Window {
-  Window {
-    opens: max(season.forecast(spring) - width.minutes / 2, earliest_opening(season)),
-    width,
-  }
-}
-
-fn suggestion(season: Season, spring: Spring) -> Window { centered(season, spring, :twenty) }
 
 pub fn App.select(edit self, spring: Spring) {
   claim identical(@season, old @season)
 
   if spring == @compared { @compared = @selected }
   @selected = spring
-  @draft = @season.stand(spring).window else suggestion(@season, spring)
-  @move_draft(0)
+  @draft = draft.initial(@season, spring)
 }
 
 pub fn App.compare_next(edit self) {
@@ -88,17 +76,9 @@ pub fn App.compare_next(edit self) {
 
 pub fn App.turn_page(edit self) { @page = Page.all[(Int(@page) + 1) % Page.all.size] }
 
-// The draft stops at the earliest time that visitors could hear about it.
-pub fn App.move_draft(edit self, minutes: Int) {
-  @draft.opens = max(@draft.opens + minutes, earliest_opening(@season))
-}
+pub fn App.move_draft(edit self, minutes: Int) { @draft = draft.moved(@draft, minutes, @season) }
 
-// Makes the draft wider or narrower around its middle.
-pub fn App.resize_draft(edit self, steps: Int) {
-  width = @draft.width.stepped(steps) else return
-  before = replace(edit @draft.width, width)
-  @move_draft(before.minutes / 2 - width.minutes / 2)
-}
+pub fn App.resize_draft(edit self, steps: Int) { @draft = draft.resized(@draft, steps, @season) }
 
 pub fn App.center_draft(edit self) {
   claim identical(@season, old @season)
@@ -109,7 +89,7 @@ pub fn App.center_draft(edit self) {
   claim @draft.opens + @draft.width.minutes / 2 >= middle
   claim @draft.opens + @draft.width.minutes / 2 == middle or @draft.opens == @season.now() + 20
 
-  @draft = centered(@season, @selected, @draft.width)
+  @draft = draft.centered(@season, @selected, @draft.width)
   @tell(expectation(@season, @selected))
 }
 
@@ -235,7 +215,7 @@ pub fn App.pass_minute(edit self) {
 
   before = copy @season.field
   @season.pass_minute()
-  @move_draft(0)
+  @draft = draft.with_notice(@draft, @season)
   for spring in Spring.all { @announce(spring) }
   calls = @last_calls.pass_minute(@season)
   stops = needing_warden(before, @season, calls)

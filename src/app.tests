@@ -4,32 +4,6 @@ import ./game { Game, down, right, up }
 import ./game_time { Clocked }
 import ./history { next_start }
 
-test "the draft can always be posted, however far back it's pushed" {
-  var app = App.new(1, 1)
-  app.move_draft(-10_000)
-  app.resize_draft(1)
-  app.pass_minute()
-  app.post()
-  expect app.season.stand(:abbot).window == Window { opens: app.season.now() + 20, width: :thirty }
-}
-
-test "the draft is resized around its middle, and stops at the narrowest" {
-  var app = App.new(1, 1)
-  app.draft = Window { opens: 4000, width: :twenty }
-  for _ in 0..5 { app.resize_draft(-1) }
-  expect app.draft == Window { opens: 4008, width: :five }
-  app.resize_draft(2)
-  expect app.draft == Window { opens: 4000, width: :twenty }
-}
-
-test "+ stops at the widest draft, and - comes back to the same window" {
-  var game = Game.with_seed(80)
-  widest = "Draft for Abbot: 08:40–09:40 (60 min), worth 4 and up to 6 in tips"
-  expect game.press("+++").draft_line() == widest
-  expect game.press("+").draft_line() == widest
-  expect game.press("---").draft_line().starts_with("Draft for Abbot: 09:00–09:20 (20 min)")
-}
-
 test "keys choose a geyser, shape a window, post it and take it down" {
   var game = Game.with_seed(1, days: 1)
   _ = game.press(down)

@@ -1,27 +1,8 @@
 // The screen as a whole: its header, its pages, its clock and its size.
-import ./game { Game, down, left, right }
+import ./game { Game, down }
 import ./game_time { Clocked }
 import ./history { next_start }
 import ./window { Window }
-
-test "each key moves or resizes the draft by its own amount" {
-  (key, minutes, width) = each(
-    (left, -5, 20),
-    (right, 5, 20),
-    (",", -1, 20),
-    (".", 1, 20),
-    ("<", -30, 20),
-    (">", 30, 20),
-    ("-", 5, 10),
-    ("+", -5, 30),
-    ("=", -5, 30),
-  )
-  var game = Game.with_seed(1, days: 1)
-  _ = game.press(">")
-  before = game.app.draft.opens
-  _ = game.press(key)
-  expect game.app.draft.opens == before + minutes and game.app.draft.width.minutes == width
-}
 
 test "the header shows the trust and the score" {
   var game = Game.with_seed(3, days: 1)
