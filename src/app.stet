@@ -1,13 +1,13 @@
 // The state of the interface, and what the player can do to it.
 import ./clock
 import ./draft
-import ./field { Field }
 import ./last_calls { LastCalls }
 import ./plumbing { Link }
 import ./report
 import ./season { Days, Season }
 import ./springs { Spring }
 import ./stand { Outcome, follows }
+import ./stops { Stop, needs_window }
 import ./window { Window }
 
 // A cell of the board is this many minutes long, and an arrow moves the draft by one cell.
@@ -26,10 +26,6 @@ pub table Page | key: Char | title: Str {
 
 pub type Tone = plain | good | bad
 pub data News { text: Text, tone: Tone = :plain }
-
-// A geyser needs a new window when its eruption ends or its window runs out.
-pub type Reason = needs_window | last_call
-pub data Stop { spring: Spring, reason: Reason }
 
 pub type App {
   pub season: Season,
@@ -218,9 +214,9 @@ pub fn App.pass_minute(edit self) {
   @draft = draft.with_notice(@draft, @season)
   for spring in Spring.all { @announce(spring) }
   calls = @last_calls.pass_minute(@season)
-  stops = needing_warden(before, @season, calls)
-  if @pace is :skipping and not stops.is_empty() {
-    (@pace, @stops) = (:paused, stops)
+  due = stops.due(before, @season, calls)
+  if @pace is :skipping and not due.is_empty() {
+    (@pace, @stops) = (:paused, due)
     @skip()
   }
 
@@ -229,36 +225,6 @@ pub fn App.pass_minute(edit self) {
     @page = :survey
     @tell(report.summary(@season), :good)
   }
-}
-
-// Returns this minute's stops. A geyser that needs a new window gets no other for its last call.
-fn needing_warden(before: Field, season: Season, calls: [Spring]) -> List<Stop> {
-  claim every spring: Spring {
-    if before.chamber(spring).is_erupting and not season.field.chamber(spring).is_erupting {
-      result.count(stop => stop.spring == spring) == 1
-    }
-  }
-
-  claim every stop in result {
-    if needs_window(before, season, stop.spring) {
-      stop.reason is :needs_window
-    } else {
-      stop.reason is :last_call and calls.has(stop.spring)
-    }
-  }
-
-  Spring.all.filter_map(spring => {
-    if needs_window(before, season, spring) { return Stop { spring, reason: :needs_window } }
-    if calls.has(spring) { Stop { spring, reason: :last_call } } else { none }
-  })
-}
-
-// Says if a geyser's eruption has just ended, or its window has just run out. If it has just
-// started to erupt, the warden needs to see for how long, so its stop waits for the end.
-fn needs_window(before: Field, season: Season, spring: Spring) -> Bool {
-  is_decided = season.outcome_at(spring, season.now()) is not none
-  not season.field.chamber(spring).is_erupting
-    and (before.chamber(spring).is_erupting or is_decided)
 }
 
 // Tells the player if a geyser has just started to erupt, or its window has just run out.

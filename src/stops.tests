@@ -5,8 +5,7 @@ import ./clock
 import ./game { Game, down, up }
 import ./game_time { Clocked, at }
 import ./history { History, next_start }
-import ./season { Season, minutes_per_day }
-import ./springs { Spring }
+import ./season { minutes_per_day }
 import ./window { Width, Window }
 
 fn no_window(title: Str) -> News { News { text: "{title} erupts, with no window posted." } }
