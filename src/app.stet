@@ -1,12 +1,11 @@
 // The state of the interface, and what the player can do to it.
-import ./clock
 import ./draft
 import ./last_calls { LastCalls }
+import ./news { News }
 import ./plumbing { Link }
-import ./report
-import ./season { Days, Season }
+import ./season { Days, Refusal, Season }
 import ./springs { Spring }
-import ./stand { Outcome, follows }
+import ./stand { follows }
 import ./stops { Stop, needs_window }
 import ./window { Window }
 
@@ -24,9 +23,6 @@ pub table Page | key: Char | title: Str {
   guide        | '?'       | "How to play"
 }
 
-pub type Tone = plain | good | bad
-pub data News { text: Text, tone: Tone = :plain }
-
 pub type App {
   pub season: Season,
   pub page: Page = :field,
@@ -40,9 +36,7 @@ pub type App {
   pub readonly stops: List<Stop> = [],
   pub readonly last_calls: LastCalls,
   pub is_confirming_quit: Bool = false,
-  pub news: News = News {
-    text: "Welcome, warden. Post a window for each geyser, then press n. New here? Press ?",
-  },
+  pub news: News = news.welcome,
 }
   // The clock waits while a stop remains.
   claim @stops.is_empty() or @pace is :paused
@@ -86,18 +80,17 @@ pub fn App.center_draft(edit self) {
   claim @draft.opens + @draft.width.minutes / 2 == middle or @draft.opens == @season.now() + 20
 
   @draft = draft.centered(@season, @selected, @draft.width)
-  @tell(expectation(@season, @selected))
+  @news = news.expectation(@season, @selected)
 }
 
 pub fn App.post(edit self) {
-  @season.post(@selected, @draft) catch refusal { return @tell(refusal.message, :bad) }
-  span = clock.span(@draft, @season.now())
-  @tell("The sign at {@selected.title} says: next eruption expected at {span}.")
+  @season.post(@selected, @draft) catch refusal { return @refuse(refusal) }
+  @news = news.posted(@selected, @draft, @season.now())
 }
 
 pub fn App.withdraw(edit self) {
-  @season.withdraw(@selected) catch refusal { return @tell(refusal.message, :bad) }
-  @tell("The sign at {@selected.title} is blank.")
+  @season.withdraw(@selected) catch refusal { return @refuse(refusal) }
+  @news = news.withdrawn(@selected)
 }
 
 // Changes the mark between the selected and compared springs to water, then heat, then nothing.
@@ -111,10 +104,11 @@ pub fn App.cycle_mark(edit self) {
     some(:heat) => none
   }
 
-  @season.mark(@selected, @compared, link) catch refusal { return @tell(refusal.message, :bad) }
-  shared = if link is some(kind) { kind.name } else { "nothing" }
-  @tell("Your survey says that {@selected.title} and {@compared.title} share {shared}.")
+  @season.mark(@selected, @compared, link) catch refusal { return @refuse(refusal) }
+  @news = news.marked(@selected, @compared, link)
 }
+
+fn App.refuse(edit self, refusal: Refusal) { @news = news.refused(refusal) }
 
 // Goes to the next of this minute's stops, or skips ahead if none remains.
 pub fn App.skip(edit self) {
@@ -135,22 +129,20 @@ pub fn App.skip(edit self) {
 
   stop = @stops.remove(0)
   @select(stop.spring)
-  match stop.reason {
-    :needs_window => @news = latest_news(@season, @selected)
-    :last_call => {
-      // The warden is here to check the posted window, so it's shown as it is, however soon it
-      // opens.
-      if @season.stand(@selected).window is some(posted) { @draft = posted }
-      @tell("{expectation(@season, @selected)} Last call!")
-    }
+
+  // A last call is for checking the posted window, so that's shown as it is, however soon it opens.
+  if stop.reason is :last_call and @season.stand(@selected).window is some(posted) {
+    @draft = posted
   }
+
+  @news = news.at_stop(@season, stop)
 }
 
 pub fn App.toggle_last_calls(edit self) {
   claim identical(@season, old @season)
 
   @last_calls.toggle()
-  @tell(if @last_calls.are_on { "Last calls are on." } else { "Last calls are off." })
+  @news = news.last_calls_toggled(@last_calls.are_on)
 }
 
 pub fn App.toggle_pause(edit self) {
@@ -212,7 +204,7 @@ pub fn App.pass_minute(edit self) {
   before = copy @season.field
   @season.pass_minute()
   @draft = draft.with_notice(@draft, @season)
-  for spring in Spring.all { @announce(spring) }
+  if news.of_this_minute(@season) is some(event) { @news = event }
   calls = @last_calls.pass_minute(@season)
   due = stops.due(before, @season, calls)
   if @pace is :skipping and not due.is_empty() {
@@ -223,44 +215,6 @@ pub fn App.pass_minute(edit self) {
   if @season.is_over() {
     @stops.clear()
     @page = :survey
-    @tell(report.summary(@season), :good)
+    @news = news.season_over(@season)
   }
-}
-
-// Tells the player if a geyser has just started to erupt, or its window has just run out.
-fn App.announce(edit self, spring: Spring) {
-  now = @season.now()
-  if @season.outcome_at(spring, now) is not none or @season.latest_eruption(spring).start == now {
-    @news = latest_news(@season, spring)
-  }
-}
-
-// Gives the result of the window that this minute decided, or else of the one that the geyser's
-// latest eruption did. A window needs more notice than an eruption lasts, so by the time that ends
-// no later one has been decided.
-fn latest_news(season: Season, spring: Spring) -> News {
-  outcome = season.outcome_at(spring, season.now())
-    else season.outcome_at(spring, season.latest_eruption(spring).start)
-  if outcome is some(decided) { return outcome_news(spring, decided) }
-  News { text: "{spring.title} erupts, with no window posted." }
-}
-
-fn expectation(season: Season, spring: Spring) -> Text {
-  forecast = season.forecast(spring)
-  verb = if forecast < season.now() { "was" } else { "is" }
-  "{spring.title} {verb} expected at {clock.moment(forecast, season.now())}."
-}
-
-fn App.tell(edit self, text: Str, tone: Tone = :plain) { @news = News { text, tone } }
-
-fn outcome_news(spring: Spring, outcome: Outcome) -> News {
-  visitors = outcome.visitors.with_noun("visitor", "visitors")
-  early = (outcome.window.opens - outcome.at).with_noun("minute", "minutes")
-  text = match outcome.verdict {
-    :correct => "{spring.title} erupts on time, in front of {visitors}! +{outcome.points}"
-    :early => "{spring.title} erupts {early} before its window."
-    :late => "{spring.title}'s window has closed, and it didn't erupt in time."
-  }
-
-  News { text, tone: if outcome.verdict is :correct { :good } else { :bad } }
 }

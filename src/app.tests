@@ -2,7 +2,6 @@
 import ./clock
 import ./game { Game, down, right, up }
 import ./game_time { Clocked }
-import ./history { next_start }
 
 test "keys choose a geyser, shape a window, post it and take it down" {
   var game = Game.with_seed(1, days: 1)
@@ -69,12 +68,4 @@ test "a spring is never compared with itself" (choices: List<Spring?>) {
     if choice is some(spring) { app.select(spring) } else { app.compare_next() }
     expect app.compared != app.selected
   }
-}
-
-test "an eruption with no window is announced by name, as it starts" {
-  var app = App.new(3, 1)
-  spring = each(Spring.all)
-  start = next_start(app.season, spring)
-  app.run_until(start)
-  expect app.news == News { text: "{spring.title} erupts, with no window posted." }
 }

@@ -1,8 +1,8 @@
 // The board, as the warden sees it in a game. With seed 3, Abbot first erupts at 11:38.
-import ./app { News, Tone }
 import ./game { Game, right }
 import ./game_time { Clocked, at }
 import ./history { History, next_start }
+import ./news { News, Tone }
 import ./plain_forecast { plain_forecasts }
 import ./plumbing { Link }
 import ./screen { geyser_row }

@@ -4,6 +4,7 @@ import extra/term_ui as ui
 import extra/tui { Frame }
 import ./app { App }
 import ./clock
+import ./game_time { at }
 import ./screen { Screen }
 import ./season { Days }
 import ./springs { Spring }
@@ -91,6 +92,17 @@ pub fn Game.post_at_stops(edit self, stops: Int) {
   }
 }
 
+// Bellows's and Dervish's windows will both run out at 08:41.
+pub fn Game.with_five_windows() -> Game {
+  var game = Game.without_last_calls(11)
+  for opens in [at(8, 25), at(8, 20), at(9, 30), at(8, 20), at(9, 25)] {
+    game.app.draft = Window { opens, width: :twenty }
+    _ = game.press("\r{down}")
+  }
+
+  game
+}
+
 // Plays until 15:39, when Ember has 44 visitors and Bellows has just had 19.
 pub fn Game.busy_afternoon() -> Game {
   var game = Game.without_last_calls(73)
@@ -107,8 +119,8 @@ pub fn Game.busy_afternoon() -> Game {
 // Marks water for all ten pairs, posts nothing, and plays a day's season to its end.
 pub fn Game.all_marked_water_to_the_end() -> Game {
   var game = Game.with_seed(80, days: 1)
-  for at, west in Spring.all {
-    for east in Spring.all[at + 1..] {
+  for west in Spring.all {
+    for east in Spring.all[Int(west) + 1..] {
       (game.app.selected, game.app.compared) = (west, east)
       _ = game.press("m")
     }

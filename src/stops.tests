@@ -1,10 +1,10 @@
 // Skipping ahead with n: where it stops, and what the news says there. The stops for a new window
 // come first, then the last calls, and then a model of both.
-import ./app { News }
 import ./clock
 import ./game { Game, down, up }
 import ./game_time { Clocked, at }
 import ./history { History, next_start }
+import ./news { News }
 import ./season { minutes_per_day }
 import ./window { Width, Window }
 
@@ -176,19 +176,8 @@ test "running the clock drops the stops that remain" {
   expect_stop(edit game, "09:21", :abbot, no_window("Abbot"))
 }
 
-// Bellows's and Dervish's windows will both run out at 08:41.
-fn game_with_five_windows() -> Game {
-  var game = Game.without_last_calls(11)
-  for opens in [at(8, 25), at(8, 20), at(9, 30), at(8, 20), at(9, 25)] {
-    game.app.draft = Window { opens, width: :twenty }
-    _ = game.press("\r{down}")
-  }
-
-  game
-}
-
 test "n stops for each of two windows that run out in one minute" {
-  var game = game_with_five_windows()
+  var game = Game.with_five_windows()
   game.press_n()
   expect clock.time_of_day(game.app.season.now()) == "08:18"
   expect game.app.selected is :cauldron and game.app.season.trust == 52
@@ -235,13 +224,6 @@ test "the season's end drops the stops of its last minute, and gives its own new
   screen = game.screen()
   expect screen.contains("The season is over") and game.app.stops.is_empty()
   expect game.press("n") == screen
-}
-
-test "while the clock moves, the news is of the latest event, and the easternmost in a minute" {
-  var game = game_with_five_windows()
-  _ = game.press(" ")
-  game.wait(41, 300ms)
-  expect game.screen().contains("Day 1 08:41  running") and game.app.news == ran_out("Dervish")
 }
 
 fn last_call(title: Str, time: Str) -> News {
