@@ -42,7 +42,9 @@ pub type App {
   claim @stops.is_empty() or @pace is :paused
 
   // Only moving the clock loses a stop, or adds one.
-  claim every method except [skip, toggle_pause, pass_minute] { @stops == old @stops }
+  claim every method except [seek_next_stop, go_to_waiting_stop, toggle_pause, pass_minute] {
+    @stops == old @stops
+  }
 
   // No key brings back a last call that's spent.
   claim every method except [pass_minute] { @last_calls.spent == old @last_calls.spent }
@@ -110,8 +112,8 @@ pub fn App.cycle_mark(edit self) {
 
 fn App.refuse(edit self, refusal: Refusal) { @news = news.refused(refusal) }
 
-// Goes to the next of this minute's stops, or skips ahead if none remains.
-pub fn App.skip(edit self) {
+// The next stop is one that's waiting in this minute, or else the clock has to skip ahead to it.
+pub fn App.seek_next_stop(edit self) {
   claim identical(@season, old @season)
   claim if (old @stops).is_empty() {
     @pace is :skipping
@@ -122,20 +124,25 @@ pub fn App.skip(edit self) {
       and @news.text.starts_with(@selected.title)
   }
 
-  if @stops.is_empty() {
+  if @go_to_waiting_stop() is some(stop) {
+    @news = news.at_stop(@season, stop)
+  } else {
     @pace = :skipping
-    return
   }
+}
 
+// Takes the first of the stops that remain, if any does, and chooses its geyser.
+fn App.go_to_waiting_stop(edit self) -> Stop? {
+  if @stops.is_empty() { return none }
   stop = @stops.remove(0)
   @select(stop.spring)
 
   // A last call is for checking the posted window, so that's shown as it is, however soon it opens.
-  if stop.reason is :last_call and @season.stand(@selected).window is some(posted) {
+  if stop.reason is :last_call and @season.stand(stop.spring).window is some(posted) {
     @draft = posted
   }
 
-  @news = news.at_stop(@season, stop)
+  stop
 }
 
 pub fn App.toggle_last_calls(edit self) {
@@ -204,17 +211,23 @@ pub fn App.pass_minute(edit self) {
   before = copy @season.field
   @season.pass_minute()
   @draft = draft.with_notice(@draft, @season)
-  if news.of_this_minute(@season) is some(event) { @news = event }
   calls = @last_calls.pass_minute(@season)
   due = stops.due(before, @season, calls)
+  var stop: Stop? = none
   if @pace is :skipping and not due.is_empty() {
     (@pace, @stops) = (:paused, due)
-    @skip()
+    stop = @go_to_waiting_stop()
   }
 
+  // There's one line of news. The season's end wins it over a stop, and a stop over whatever else
+  // has happened in this minute. A quiet minute leaves it as it was.
   if @season.is_over() {
     @stops.clear()
     @page = :survey
     @news = news.season_over(@season)
+  } else if stop is some(reached) {
+    @news = news.at_stop(@season, reached)
+  } else if news.of_this_minute(@season) is some(event) {
+    @news = event
   }
 }

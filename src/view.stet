@@ -82,7 +82,7 @@ fn in_season(edit app: App) {
   notebook_keys(edit app)
   if ui.is_pressed(:char('m')) { app.cycle_mark() }
   if ui.is_pressed(:char(' ')) { app.toggle_pause() }
-  if ui.is_pressed(:char('n')) { app.skip() }
+  if ui.is_pressed(:char('n')) { app.seek_next_stop() }
   if ui.is_pressed(:char('l')) { app.toggle_last_calls() }
   quit_key(edit app)
   if app.minute_length() is some(length) and ui.every("minute", length) { app.pass_minute() }
