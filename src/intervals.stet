@@ -6,6 +6,7 @@ import ./chamber { longest_eruption, shortest_eruption }
 import ./clock
 import ./notebook { Cycle, Eruption }
 import ./styles
+import ./window { Window }
 
 const durations = longest_eruption - shortest_eruption + 1
 const label_columns = 9
@@ -40,7 +41,10 @@ pub fn draw(edit frame: Frame, app: App) {
     styles.strong,
   )
   draw_axes(edit frame, axes)
-  draw_current_wait(edit frame, axes, app, latest)
+
+  // The draft's shading covers the wait so far, and the dots cover both.
+  draw_wait_so_far(edit frame, axes, latest, app.season.now())
+  is_draft_shaded = shade_draft(edit frame, axes, latest, app.draft)
   dots = cycles.map(cycle => {
     start = cycle.eruption.start
     Dot {
@@ -51,8 +55,7 @@ pub fn draw(edit frame: Frame, app: App) {
 
   for (column, row), kind in kinds_by_cell(dots) { frame.put(column, row, kind.glyph, kind.style) }
 
-  is_draft_in_view = axes.column(app.draft.opens - latest.start) < axes.end()
-  draw_legend(edit frame, app, is_draft_in_view)
+  draw_legend(edit frame, app, is_draft_shaded)
   draw_log(edit frame, cycles, latest, app.season.now())
 }
 
@@ -110,32 +113,34 @@ fn draw_axes(edit frame: Frame, axes: Axes) {
   }
 }
 
-// Shades the intervals that the draft covers, and marks the time so far in the latest eruption's
-// row.
-fn draw_current_wait(edit frame: Frame, axes: Axes, app: App, latest: Eruption) {
-  end = axes.end()
-  first = axes.column(app.draft.opens - latest.start)
-  last = axes.column(app.draft.closes() - latest.start)
-  for column in first..min(last + 1, end) {
-    for row in 1..=axes.row(shortest_eruption) { frame.put(column, row, "░", styles.draft) }
-  }
-
+// Marks the latest eruption's row, and how much of its interval has gone by.
+fn draw_wait_so_far(edit frame: Frame, axes: Axes, latest: Eruption, now: Size) {
   // Its row isn't known until it's over.
-  if latest.covers(app.season.now()) { return }
+  if latest.covers(now) { return }
   row = axes.row(latest.duration)
-  so_far = min(axes.column(app.season.now() - latest.start), end)
+  so_far = axes.column(now - latest.start)
   frame.put(0, row, "▸{"{latest.duration} min".pad_start(6)}", Style { reverse: true })
-  for column in label_columns..end {
-    if first <= column <= last { continue }
+  for column in label_columns..axes.end() {
     frame.put(column, row, if column < so_far { "━" } else { "·" }, styles.faint)
   }
 }
 
-fn draw_legend(edit frame: Frame, app: App, is_draft_in_view: Bool) {
+// Shades the intervals that the draft covers. Returns false if they're all past the plot's edge.
+fn shade_draft(edit frame: Frame, axes: Axes, latest: Eruption, draft: Window) -> Bool {
+  first = axes.column(draft.opens - latest.start)
+  end = min(axes.column(draft.closes() - latest.start) + 1, axes.end())
+  for column in first..end {
+    for row in 1..=axes.row(shortest_eruption) { frame.put(column, row, "░", styles.draft) }
+  }
+
+  first < end
+}
+
+fn draw_legend(edit frame: Frame, app: App, is_draft_shaded: Bool) {
   frame.put(1, frame.rows - 1, "Meanwhile {app.compared.title} erupted:", styles.compared)
   for kind in Kind.all { frame.append(" {kind.glyph} {kind.word} ", kind.style) }
   frame.append(" ━ waited ", styles.faint)
-  frame.append(if is_draft_in_view { " ░ draft" } else { " draft →" }, styles.draft)
+  frame.append(if is_draft_shaded { " ░ draft" } else { " draft →" }, styles.draft)
 }
 
 // Lists the latest eruptions, newest first.
