@@ -1,6 +1,6 @@
 // The words of the news, which is the one line under the board.
 import ./clock
-import ./plumbing { Link }
+import ./plumbing { Link, link_name }
 import ./report
 import ./season { Refusal, Season }
 import ./springs { Spring }
@@ -24,8 +24,7 @@ pub fn posted(spring: Spring, window: Window, now: Size) -> News {
 pub fn withdrawn(spring: Spring) -> News { News { text: "The sign at {spring.title} is blank." } }
 
 pub fn marked(one: Spring, other: Spring, link: Link?) -> News {
-  shared = if link is some(kind) { kind.name } else { "nothing" }
-  News { text: "Your survey says that {one.title} and {other.title} share {shared}." }
+  News { text: "Your survey says that {one.title} and {other.title} share {link_name(link)}." }
 }
 
 pub fn refused(refusal: Refusal) -> News { News { text: refusal.message, tone: :bad } }

@@ -9,10 +9,10 @@ pub const trace_minutes = 6 * 60
 // While an eruption is under way, its duration is the minutes so far.
 pub data Eruption { start: Size, duration: Size }
 
-pub fn Eruption.covers(self, minute: Int) -> Bool { @start <= minute < @start + @duration }
-
 // Returns the first minute after it. One that's under way counts as ending with this minute.
 pub fn Eruption.end(self) -> Int { @start + @duration }
+
+pub fn Eruption.covers(self, minute: Int) -> Bool { @start <= minute < @end() }
 
 // Each spring's eruptions, oldest first.
 pub type Logs = [List<Eruption>; 5]

@@ -5,6 +5,10 @@ import ./springs { Spring, spring_count }
 // What two connected springs share.
 pub type Link = water | heat
 
+pub fn link_name(link: Link?) -> Str {
+  if link is some(kind) { kind.name } else { "nothing" }
+}
+
 // A connection runs both ways, so each pair of springs has one slot.
 pub type Plumbing { slots: [Link?; 25] = [none; 25] }
 

@@ -2,7 +2,7 @@
 // When the season is over it shows the real ones, and how the marks did.
 import extra/tui { Frame, Style }
 import ./app { App }
-import ./plumbing { Link, Plumbing }
+import ./plumbing { Plumbing, link_name }
 import ./springs { Spring }
 import ./styles
 import ./survey { Finding, Judgment }
@@ -93,10 +93,6 @@ fn draw_chosen_pair(edit frame: Frame, app: App) {
   ]
 
   for at, note in notes { frame.put(notes_column, 3 + at, note, styles.plain) }
-}
-
-fn link_name(link: Link?) -> Str {
-  if link is some(kind) { kind.name } else { "nothing" }
 }
 
 fn draw_findings(edit frame: Frame, findings: [Finding]) {

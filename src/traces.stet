@@ -61,7 +61,7 @@ fn was_erupting(notebook: Notebook, spring: Spring, first: Int, last: Int) -> Bo
   // Only the last eruption to have started by then can reach into these minutes.
   latest =
     notebook.eruptions(spring).last_where(eruption => eruption.start <= last) else return false
-  latest.start + latest.duration > first
+  latest.end() > first
 }
 
 fn draw_bar(edit frame: Frame, column: Int, bottom: Int, height: Size, store: Store, style: Style) {

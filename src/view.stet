@@ -19,6 +19,12 @@ const min_rows = 24
 const quit_question = "Leave in the middle of the season?"
 const quit_warning = "It won't be saved."
 
+// An answer's name is its key's help.
+table Answer | key: Char {
+  leave      | 'y'
+  stay       | 'n'
+}
+
 // This runs again after every key or timer, so it changes the state only inside a handler.
 pub fn show(edit app: App) {
   // Until the season is over, it takes a y to leave.
@@ -39,7 +45,8 @@ pub fn show(edit app: App) {
 fn too_small(edit app: App, columns: Size, rows: Size) {
   if app.is_confirming_quit {
     // There may be no room for a box, or even for each part to have a row of its own.
-    parts = [quit_question, quit_warning, "y leave  n stay"]
+    answers = Answer.all.map(answer => "{answer.key} {answer.name}").join("  ")
+    parts = [quit_question, quit_warning, answers]
     has_room = columns >= quit_question.size and rows >= parts.size
     ui.text(parts.join(if has_room { "\n" } else { " " }))
     return answer_keys(edit app)
@@ -118,11 +125,11 @@ fn quit_key(edit app: App) {
 }
 
 fn answer_keys(edit app: App) {
-  if ui.is_pressed(:char('y'), help: "leave") { ui.quit() }
-  if ui.is_pressed(:char('n'), help: "stay") or ui.is_pressed(:escape) {
-    app.is_confirming_quit = false
-  }
+  if is_answered(:leave) { ui.quit() }
+  if is_answered(:stay) or ui.is_pressed(:escape) { app.is_confirming_quit = false }
 }
+
+fn is_answered(answer: Answer) -> Bool { ui.is_pressed(:char(answer.key), help: answer.name) }
 
 fn draft_keys(edit app: App) {
   if ui.is_pressed(:left) { app.move_draft(-step_minutes) }
