@@ -15,6 +15,15 @@ const theft = eruption_cost / 4
 // The ground's supply holds steady for a spell of this many minutes, and then changes.
 const spell_minutes = 45
 
+// A spell's water and heat are each within this percentage of the spring's usual supply.
+const supply_spread = 15
+
+// A spell has one of these amounts of steam. Each is what's trapped while the chamber makes up for
+// one minute of eruption, so slow and quick springs erupt for about as long. 1000 lasts a minute,
+// so a rest with only dry spells ends in the shortest eruption, and one with the richest in a long
+// one.
+const spell_steam = [0, 0, 200, 500, 1300]
+
 pub type Field {
   seed: u32,
   recoveries: [Recovery; 5],
@@ -114,18 +123,23 @@ fn Field.is_robbed(self, spring: Spring, link: Link) -> Bool {
   Spring.all.any(other => @plumbing.between(spring, other) == link and @chamber(other).is_erupting)
 }
 
-// Water and heat each vary by up to 15% from spell to spell. Steam varies far more, which is why
-// some eruptions are long and others short.
+// Steam varies far more from spell to spell than water and heat do, which is why some eruptions are
+// long and others short.
 fn Field.supply(self, spring: Spring) -> Supply {
+  // The usual supply makes up a minute's cost of 700 in the spring's recovery time. 595 and 805 are
+  // 15% less and more than that cost, written out so that a slip in the constants can't move them.
   spec usual = @recoveries[Int(spring)]
   claim 595 / usual <= result.water <= 805 / usual and 595 / usual <= result.heat <= 805 / usual
+
+  // 80 is 805 at the quickest recovery, and is the limit that the proofs in waits.stet rely on.
   claim 0 < result.water <= 80 and 0 < result.heat <= 80
 
   var rng = random.stream(@seed, @now / spell_minutes * spring_count + Int(spring))
   recovery = @recoveries[Int(spring)]
+  (least, most) = (100 - supply_spread, 100 + supply_spread)
   Supply {
-    water: eruption_cost * rng.between(85, 115) / (100 * recovery),
-    heat: eruption_cost * rng.between(85, 115) / (100 * recovery),
-    steam: [0, 0, 200, 500, 1300][rng.below(5)] / recovery,
+    water: eruption_cost * rng.between(least, most) / (100 * recovery),
+    heat: eruption_cost * rng.between(least, most) / (100 * recovery),
+    steam: spell_steam[rng.below(spell_steam.size)] / recovery,
   }
 }

@@ -12,6 +12,17 @@ const durations = longest_eruption - shortest_eruption + 1
 const label_columns = 9
 const log_columns = 22
 
+// The plot goes on past the longest interval, so that its dot is inside the edge, with room for a
+// draft around it.
+const spare_minutes = 15
+
+// The title is above the plot, and the axis and the legend are below it.
+const rows_around_plot = 3
+
+// The heading and the latest eruption are above the log's finished intervals, and the legend is
+// below them.
+const rows_around_log = 3
+
 // Where the plot is on the frame, and its scale.
 data Axes { columns: Int, rows_per_duration: Int, minutes_per_column: Int }
 
@@ -30,8 +41,8 @@ pub fn draw(edit frame: Frame, app: App) {
   columns = frame.columns - label_columns - log_columns
   axes = Axes {
     columns,
-    rows_per_duration: (frame.rows - 3) / durations,
-    minutes_per_column: (longest + 15).ceil_div(columns),
+    rows_per_duration: (frame.rows - rows_around_plot) / durations,
+    minutes_per_column: (longest + spare_minutes).ceil_div(columns),
   }
 
   frame.put(
@@ -153,7 +164,7 @@ fn draw_log(edit frame: Frame, cycles: [Cycle], latest: Eruption, now: Size) {
     log_line(latest, if latest.covers(now) { "now" } else { "?" }),
     styles.strong,
   )
-  for at, cycle in cycles.last_items(frame.rows - 3).reversed() {
+  for at, cycle in cycles.last_items(frame.rows - rows_around_log).reversed() {
     frame.put(
       column,
       2 + at,

@@ -9,8 +9,12 @@ pub fn link_name(link: Link?) -> Str {
   if link is some(kind) { kind.name } else { "nothing" }
 }
 
-// A connection runs both ways, so each pair of springs has one slot.
-pub type Plumbing { slots: [Link?; 25] = [none; 25] }
+// The slots are a square, with a row and a column for each spring, so that a pair's is simple to
+// find. A connection runs both ways, so the ten pairs use only the western spring's row. The other
+// slots stay empty, which lets a caller ask about a spring and itself.
+const slot_count = spring_count * spring_count
+
+pub type Plumbing { slots: [Link?; slot_count] = [none; slot_count] }
 
 fn slot(one: Spring, other: Spring) -> Size {
   min(Int(one), Int(other)) * spring_count + max(Int(one), Int(other))
