@@ -3,8 +3,9 @@
 import extra/tui { Frame, Style }
 import ./app { App, step_minutes }
 import ./clock
+import ./name_column
 import ./springs { Spring, spring_count }
-import ./styles { name_columns }
+import ./styles
 import ./window { Window }
 
 // There's a row for the hours, one for each geyser and one that describes the draft.
@@ -18,7 +19,7 @@ const past_minutes = 30
 const posted_style = Style { color: :cyan }
 
 pub fn draw(edit frame: Frame, app: App) {
-  columns = frame.columns - name_columns - status_columns
+  columns = frame.columns - name_column.width - status_columns
   scrolled = app.draft.closes() - (columns - 2) * step_minutes
   first_minute = max(app.season.now() - past_minutes, scrolled) / step_minutes * step_minutes
   forecasts = app.season.forecasts()
@@ -26,22 +27,27 @@ pub fn draw(edit frame: Frame, app: App) {
   for column in 0..columns {
     minute = first_minute + column * step_minutes
     if minute % 60 == 0 {
-      frame.put(name_columns + column, 0, clock.time_of_day(minute), styles.faint)
+      frame.put(name_column.width + column, 0, clock.time_of_day(minute), styles.faint)
     }
 
     for spring in Spring.all {
       (glyph, style) = timeline_cell(app, spring, minute, forecasts[Int(spring)])
-      frame.put(name_columns + column, 1 + Int(spring), glyph, style)
+      frame.put(name_column.width + column, 1 + Int(spring), glyph, style)
     }
   }
 
   for spring in Spring.all {
     row = 1 + Int(spring)
-    styles.put_name(edit frame, row, spring, app.selected)
+    name_column.put_name(edit frame, row, spring, app.selected)
     (text, style) = status(app, spring)
 
     // A two-digit day and a star together need the gap after the timeline too.
-    frame.put(min(name_columns + columns + 1, frame.columns - text.char_count()), row, text, style)
+    frame.put(
+      min(name_column.width + columns + 1, frame.columns - text.char_count()),
+      row,
+      text,
+      style,
+    )
   }
 
   frame.put(1, rows - 1, describe_draft(app), styles.draft)

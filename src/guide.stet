@@ -6,6 +6,9 @@ import ./season { notice_minutes }
 import ./stand { good_notice_minutes }
 import ./styles
 
+// There's room for the longest heading, with a margin before it and a gap after it.
+const heading_columns = 11
+
 const sections: List<(Text, List<Text>)> = [
   (
     "Watch",
@@ -51,7 +54,7 @@ pub fn draw(edit frame: Frame) {
   for (heading, lines) in sections {
     frame.put(1, row, heading, styles.strong)
     for line in lines {
-      frame.put(styles.name_columns, row, line, styles.plain)
+      frame.put(heading_columns, row, line, styles.plain)
       row += 1
     }
   }

@@ -1,5 +1,6 @@
 // How the season went.
 import extra/tui { Frame }
+import ./name_column
 import ./season { Season, minutes_per_day, opening_minute }
 import ./springs { Spring }
 import ./stand { Stand }
@@ -27,12 +28,12 @@ pub fn draw(edit frame: Frame, season: Season, selected: Spring) {
   frame.put(0, 0, "─".repeat(frame.columns), styles.faint)
   for spring in Spring.all {
     row = 1 + Int(spring)
-    styles.put_name(edit frame, row, spring, selected)
-    frame.put(styles.name_columns, row, describe(season.stand(spring)), styles.plain)
+    name_column.put_name(edit frame, row, spring, selected)
+    frame.put(name_column.width, row, describe(season.stand(spring)), styles.plain)
   }
 
   for_survey = survey.points(season.marks, season.field.plumbing)
-  frame.put(1, frame.rows - 1, "Survey".pad_end(styles.name_columns - 1), styles.plain)
+  frame.put(1, frame.rows - 1, "Survey".pad_end(name_column.width - 1), styles.plain)
   frame.append(points_column(for_survey), styles.plain)
 }
 

@@ -3,17 +3,17 @@ import ./chamber { Chamber, full }
 import ./surroundings { Surroundings }
 
 // Any eruption: the chamber at rest just before it, the minute that sets it off and those after.
-pub spec data Eruption { before: Chamber, first: Surroundings, during: [Surroundings] }
+pub spec data EruptionScenario { before: Chamber, first: Surroundings, during: [Surroundings] }
 
-pub spec fn Eruption.start(self) -> Chamber { @first.act_on(@before) }
+pub spec fn EruptionScenario.start(self) -> Chamber { @first.act_on(@before) }
 
-pub spec fn Eruption.happens(self) -> Bool {
+pub spec fn EruptionScenario.happens(self) -> Bool {
   not @before.is_erupting and @start().is_erupting and @during.size >= 12
 }
 
-pub spec fn Eruption.length(self) -> Int { length(@start(), @during) }
+pub spec fn EruptionScenario.length(self) -> Int { length(@start(), @during) }
 
-pub spec fn Eruption.spent(self) -> Chamber { spent(@start(), @during) }
+pub spec fn EruptionScenario.spent(self) -> Chamber { spent(@start(), @during) }
 
 // Returns how many of these minutes go by before it stops erupting.
 pub spec fn length(chamber: Chamber, minutes: [Surroundings]) -> Int {
@@ -36,7 +36,7 @@ pub spec fn wait(chamber: Chamber, minutes: [Surroundings]) -> Int {
 }
 
 // An eruption lasts from 4 to 12 minutes, and each takes 7% of the water and of the heat.
-pub proof fn an_eruption_costs_by_the_minute(eruption: Eruption) {
+pub proof fn an_eruption_costs_by_the_minute(eruption: EruptionScenario) {
   require eruption.happens()
 
   claim 4 <= eruption.length() <= 12
@@ -49,8 +49,8 @@ pub proof fn an_eruption_costs_by_the_minute(eruption: Eruption) {
 
 // Given the same supply and thefts afterward, a longer eruption never leaves a shorter wait.
 pub proof fn a_longer_eruption_leaves_no_shorter_wait(
-  short: Eruption,
-  long: Eruption,
+  short: EruptionScenario,
+  long: EruptionScenario,
   later: [Surroundings],
 ) {
   require short.happens() and long.happens() and short.length() < long.length()
@@ -65,8 +65,8 @@ pub proof fn a_longer_eruption_leaves_no_shorter_wait(
 // Given the same supply and no thefts, it leaves a longer one. `Field.supply` stays within this
 // limit.
 pub proof fn a_longer_eruption_leaves_a_longer_wait(
-  short: Eruption,
-  long: Eruption,
+  short: EruptionScenario,
+  long: EruptionScenario,
   later: [Surroundings],
 ) {
   require short.happens() and long.happens() and short.length() < long.length()
