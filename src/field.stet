@@ -60,15 +60,9 @@ pub fn Field.next(self) -> Field {
     }
   }
 
-  // While none of the springs that it's connected to is erupting, a spring goes its own way.
-  claim every spring: Spring {
-    if @is_left_alone(spring) {
-      result.chamber(spring) == @chamber(spring).next(@supply(spring))
-    }
-  }
-
   // A resting spring loses just the stores that it shares with one that's erupting, and the same
-  // amount of each. An erupting one isn't robbed, and gets nothing of what it steals.
+  // amount of each, so with no thief it goes its own way. An erupting one isn't robbed, and gets
+  // nothing of what it steals.
   claim every spring: Spring {
     result.chamber(spring) == @surroundings(spring).act_on(@chamber(spring))
   }
@@ -83,12 +77,6 @@ pub fn Field.next(self) -> Field {
   }
 
   Field { ..self, chambers, now: @now + 1 }
-}
-
-spec fn Field.is_left_alone(self, spring: Spring) -> Bool {
-  every other: Spring {
-    @plumbing.between(spring, other) is none or not @chamber(other).is_erupting
-  }
 }
 
 spec fn Field.has_thief(self, spring: Spring, link: Link) -> Bool {
