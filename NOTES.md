@@ -23,7 +23,7 @@ These are the rules that neither SPEC.md nor README.md gives.
 ### The field and the season
 - The season opens at 08:00 on day 1. It lasts from 1 to 30 days, and the park never closes.
 - The ground's supply of water, heat and steam changes every 45 minutes, by the seed alone.
-- A connection runs both ways, and no spring has two of one kind. Each minute's theft is 1.75% of a full store.
+- A connection runs both ways, and no spring has two of one kind. Each minute's theft is 1.75% of a full store, and a spring isn't robbed while it's erupting itself.
 - The survey isn't scored if the player leaves early. A mark of the wrong kind is a wrong mark.
 - The rank goes by points per day, and rises at 700, 1400, 2200 and 3200.
 
@@ -49,7 +49,7 @@ These are the rules that neither SPEC.md nor README.md gives.
 ### The screen
 - A window, draft or forecast has its day before its time just if that's later than the day on the clock. That holds in the board's status, the draft's line and the news, though news that's already shown keeps its day past midnight. A status with both a two-digit day and a `★` starts a column early, so that all of it is in view.
 - On the board, `◆` has the color that its cell would have had, and `▲` and `│` win over it.
-- A dot on the intervals page counts the compared spring's eruptions that started in that interval, from its first minute up to the next interval's. Two eruptions and three are the same kind of dot.
+- Every interval is plotted on the intervals page. Its dot counts the compared spring's eruptions that started in that interval, from its first minute up to the next interval's. Two eruptions and three are the same kind of dot.
 - Where several other springs erupt in one column of the traces, the letter is the compared spring's, or else the westernmost's.
 - The field has a figure for every four visitors, rounded up, but only as many as leave room for their number in that geyser's fifth of the boardwalk.
 - While the terminal is too small, the clock waits, and only `q`, its answers and Ctrl-C do anything in the game.

@@ -80,7 +80,7 @@ When several geysers need you in one minute, `n` stops for each, from west to ea
 | `q` | Quit, which asks for a `y` first until the season is over |
 
 ## What's proved
-`stet prove` shows that these hold for every field and every way of playing. They're about the game's state, and not about what's drawn from it.
+`stet prove` shows that these hold for every field and every way of playing, unless the game panics. They're about the game's state. That the screen shows it truly, and that each key does its own job, are only tested.
 
 **Underground**
 - A resting geyser erupts just when its chamber is full and boiling.
